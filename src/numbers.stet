@@ -1,0 +1,52 @@
+// The program's numbers are exact to six decimal places, in whatever unit the survey uses.
+
+// A station, or a value in a section's arithmetic.
+pub type Number = Decimal(6)
+
+// An offset or a height, in millionths. With this range, a product of three fits in an i128, which
+// lets the geometry decide exactly which side of the ground a slope is on.
+pub type Length = Int where -max_length <= it <= max_length
+
+pub const max_length = 1_000_000_000_000
+
+// Divides, and rounds to the nearest whole number.
+pub fn divide(dividend: i128, divisor: i128) -> i128 {
+  require divisor > 0
+  claim -divisor <= 2 * (result * divisor - dividend) <= divisor
+
+  dividend.div_round(divisor, :half_up) else never
+}
+
+// Returns the value at `at` on the straight line from `first` at `from` to `last` at `to`.
+pub fn interpolate(from: Int, first: Int, to: Int, last: Int, at: Int) -> Int {
+  require from < to, from <= at <= to
+  claim min(first, last) <= result <= max(first, last)
+  claim from - to
+    <= 2 * ((result - first) * (to - from) - (last - first) * (at - from))
+    <= to - from
+
+  change = (i128(last) - first).mul_div(i128(at) - from, i128(to) - from, :half_up)
+    else panic("a share of a difference fits")
+  Int(first + change)
+}
+
+// Formats a count of millionths with three decimal places.
+pub fn rounded_text(millionths: Int) -> Text {
+  Thousandths.units(Int(divide(millionths, 1000))).text()
+}
+
+type Thousandths = Decimal(3)
+
+// Formats a number with three decimal places, or all six if it needs more, so that two different
+// stations never look the same.
+pub fn exact_text(number: Number) -> Text {
+  if number.units % 1000 == 0 { rounded_text(number.units) } else { number.text() }
+}
+
+expect interpolate(0, 10, 4, 20, 1) == 13
+expect interpolate(0, 20, 4, 10, 4) == 10
+expect interpolate(Int.min_value(), Int.max_value(), Int.max_value(), Int.min_value(), 0) == -1
+expect rounded_text(-1_234_500) == "-1.235"
+expect rounded_text(-400) == "0.000"
+expect exact_text(20) == "20.000"
+expect exact_text(20.0001) == "20.000100"

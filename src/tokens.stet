@@ -96,6 +96,10 @@ pub fn Tokens.eat(edit self, text: Str) -> Bool {
   true
 }
 
+pub fn Tokens.skip_line_ends(edit self) {
+  while @peek().kind is :line_end { @position += 1 }
+}
+
 pub fn Tokens.demand(edit self, text: Str) {
   if not @eat(text) { fail @expected("`{text}`") }
 }

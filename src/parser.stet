@@ -1,0 +1,152 @@
+// Parses a section, and resolves its names.
+import scan
+import ./formula { Formula, Measure, Slot }
+import ./formula_parser { Standing, Variables }
+import ./section { Action, Heading, Kind, Piece, Section, Slant, Statement }
+import ./tokens { Token, Tokens }
+
+type Parser {
+  input: Tokens,
+  variables: Variables = Map(),
+  variable_count: Size = 0,
+  has_center: Bool = false,
+}
+
+// The reserved words that aren't the cases of some type.
+const keywords = "along and at center let max min not or set until"
+
+pub fn parse(source: Str) -> Section fails scan.ParseError {
+  var parser = Parser { input: tokens.split(source) }
+  statements = parser.statements() catch TooDeep {} {
+    fail parser.input.error_at(parser.input.peek(), "this is nested too deeply")
+  }
+
+  if not parser.has_center { fail parser.input.expected("`center height`") }
+  Section { statements, variable_count: parser.variable_count }
+}
+
+fn Parser.statements(edit self) -> List<Statement> {
+  var statements = List<Statement>()
+  loop {
+    @input.skip_line_ends()
+    if @input.peek().kind is :file_end { return statements }
+
+    line = @input.peek().line
+    statements.push(Statement { line, action: @action() })
+    if not @is_at_statement_end() { fail @input.expected("the end of the line") }
+  }
+}
+
+fn Parser.is_at_statement_end(self) -> Bool { @input.peek().kind is :line_end | :file_end }
+
+fn Parser.action(edit self) -> Action {
+  start = copy @input.peek()
+  if @input.eat("let") { return @declaration() }
+  if @input.eat("center") { return @center(start) }
+  if not @has_center { fail @input.expected("`center height` or `let`") }
+
+  if @input.eat("set") { return @assignment() }
+
+  kind = Kind.from_name(start.text)
+    else fail @input.expected("a piece, such as `lane`, or another statement")
+  _ = @input.next()
+  :piece(@piece(kind))
+}
+
+fn Parser.formula(edit self) -> Formula { formula_parser.parse_formula(edit @input, @variables) }
+
+fn Parser.center(edit self, start: Token) -> Action {
+  if @has_center {
+    fail @input.error_at(start, "the center's height is already given")
+  }
+
+  @input.demand("height")
+  @has_center = true
+  :center(@formula())
+}
+
+// The name comes into scope after its value, so no variable is read before it's given one.
+fn Parser.declaration(edit self) -> Action {
+  name = @new_name()
+  @input.demand("=")
+  value = @formula()
+  :assign(@declare(name), value)
+}
+
+fn Parser.assignment(edit self) -> Action {
+  slot = @variables.get(@input.peek().text) else fail @input.expected("a name that `let` gave")
+  _ = @input.next()
+  @input.demand("=")
+  :assign(slot, @formula())
+}
+
+fn Parser.new_name(edit self) -> Text {
+  if @input.peek().kind is not :word { fail @input.expected("a name") }
+
+  name = @input.next()
+  if is_reserved(name.text) {
+    fail @input.error_at(name, "`{name.text}` is a reserved word")
+  }
+
+  if @variables.has(name.text) {
+    fail @input.error_at(name, "`{name.text}` is already in use")
+  }
+
+  name.text
+}
+
+fn is_reserved(word: Str) -> Bool {
+  keywords.words().has(word)
+    or Kind.from_name(word) is not none
+    or Heading.from_name(word) is not none
+    or Measure.from_name(word) is not none
+    or Standing.from_name(word) is not none
+}
+
+fn Parser.declare(edit self, name: Str) -> Slot {
+  slot = @variable_count
+  @variables[name] = slot
+  @variable_count += 1
+  slot
+}
+
+// Parses "out|up|down [SIZE] [at SLANT] [until ground]".
+fn Parser.piece(edit self, kind: Kind) -> Piece {
+  heading = Heading.from_name(@input.peek().text) else fail @input.expected("`out`, `up` or `down`")
+  _ = @input.next()
+
+  after_heading = copy @input.peek()
+  has_size = not (@is_at_statement_end() or after_heading.text is "at" | "until")
+  size = if has_size { some(@formula()) } else { none }
+  slant = if @input.eat("at") { some(@slant()) } else { none }
+  says_until = @input.eat("until")
+  if says_until { @input.demand("ground") }
+
+  seeks = says_until or kind.always_seeks
+  if not seeks and size is none {
+    fail @input.error_at(after_heading, "a {kind.name} needs a size, or `until ground`")
+  }
+
+  Piece { kind, heading, size, slant, seeks }
+}
+
+// Countries disagree about which way round 2:1 is, so each number has to say which it is.
+fn Parser.slant(edit self) -> Slant {
+  first = @formula()
+  if @input.eat("%") { return Slant { run: :constant(100), rise: first } }
+  if @eat_letter("h") { return Slant { run: first, rise: @second_of_ratio("v") } }
+  if @eat_letter("v") { return Slant { run: @second_of_ratio("h"), rise: first } }
+
+  fail @input.expected("`%`, `h` or `v`, as in 2% or 2h:1v")
+}
+
+fn Parser.second_of_ratio(edit self, letter: Str) -> Formula {
+  @input.demand(":")
+  second = @formula()
+  if not @eat_letter(letter) { fail @input.expected("`{letter}`") }
+  second
+}
+
+fn Parser.eat_letter(edit self, letter: Str) -> Bool {
+  @input.eat(letter) or @input.eat(letter.upper_ascii())
+}

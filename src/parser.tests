@@ -1,0 +1,48 @@
+fn mistake(source: Str) -> Text {
+  _ = parse(source) catch e { return "{e.line}:{e.column}: {e.message}" }
+  "none"
+}
+
+fn mistake_in_body(body: Str) -> Text { mistake("center height 0\n{body}") }
+
+fn piece(source: Str) -> Piece {
+  :piece(parsed) = parse("center height 0; {source}").statements[1].action else panic("not a piece")
+  parsed
+}
+
+test "a slant can be written either way round, or as a percentage" {
+  expect piece("slope up at {each("2h:1v", "1v:2h", "2H : 1V")}").slant
+    == Slant { run: :constant(2), rise: :constant(1) }
+  expect piece("lane out 3 at 2%").slant == Slant { run: :constant(100), rise: :constant(2) }
+}
+
+test "slopes and shelves always seek the ground, and other pieces do if they say so" {
+  expect piece(each("slope up 6 at 1h:1v", "shelf out 3", "ditch down until ground")).seeks
+  expect not piece("{each("lane", "shoulder", "curb", "ditch", "wall")} out 3").seeks
+}
+
+test "the center's height is given once, before any piece" {
+  expect mistake("# empty\n") == "2:1: expected `center height`, but found the end of the file"
+  expect mistake("lane out 3").starts_with("1:1: expected `center height`")
+  expect mistake_in_body("center height 1") == "2:1: the center's height is already given"
+}
+
+test "a mistake in a piece is reported with its place" {
+  expect mistake_in_body("lane 3") == "2:6: expected `out`, `up` or `down`, but found `3`"
+  expect mistake_in_body("lane out at 2%") == "2:10: a lane needs a size, or `until ground`"
+  expect mistake_in_body("slope up at 2:1")
+    == "2:14: expected `%`, `h` or `v`, as in 2% or 2h:1v, but found `:`"
+  expect mistake_in_body("slope up at 2h:1h") == "2:17: expected `v`, but found `h`"
+  expect mistake_in_body("lane out 3 4") == "2:12: expected the end of the line, but found `4`"
+  expect mistake_in_body("lnae out 3").starts_with("2:1: expected a piece")
+}
+
+test "a name is declared once, before it's used" {
+  expect mistake_in_body("let a = a") == "2:9: no number is named `a` here"
+  expect mistake_in_body("let a = 1; let a = 2") == "2:16: `a` is already in use"
+  expect mistake_in_body("set a = 1") == "2:5: expected a name that `let` gave, but found `a`"
+  word = each("depth", "lane", "up", "cut", "along")
+  expect mistake_in_body("let {word} = 1") == "2:5: `{word}` is a reserved word"
+}
+
+expect mistake_in_body("let a = " + "(".repeat(999)) == "2:109: this is nested too deeply"

@@ -1,0 +1,33 @@
+// A cross-section as the engineer wrote it. Its statements run once for each side of the road.
+import ./formula { Formula, Slot }
+
+pub data Section { statements: List<Statement>, variable_count: Size }
+
+pub data Statement { line: Int, action: Action }
+
+pub type Action = assign(Slot, Formula) | center(Formula) | piece(Piece)
+
+pub table Side | sign: Int {
+  left         | -1
+  right        | 1
+}
+
+pub table Kind | always_seeks: Bool {
+  lane         | false
+  shoulder     | false
+  curb         | false
+  ditch        | false
+  wall         | false
+  shelf        | true
+  slope        | true
+}
+
+// The way in which a piece's size is measured.
+pub type Heading = out | up | down
+
+// With no slant, a piece is level if it heads out, and vertical otherwise. One that `seeks` ends at
+// its first meeting with the ground.
+pub data Piece { kind: Kind, heading: Heading, size: Formula?, slant: Slant?, seeks: Bool }
+  where seeks or size is not none, seeks or not kind.always_seeks
+
+pub data Slant { run: Formula, rise: Formula }

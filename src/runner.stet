@@ -1,0 +1,135 @@
+// Runs a section on one side of the road, at one station, to find its stake.
+import ./areas { Areas }
+import ./formula { Formula, Place }
+import ./ground { Point, Profile, is_on_ground }
+import ./meeting { Gradient }
+import ./numbers { Length, Number }
+import ./pen { Distance, Extent, Pen, Plumb, Stuck }
+import ./section { Heading, Piece, Section, Side, Slant, Statement }
+
+pub data Staked { stake: Point, areas: Areas }
+
+// Says why there's no stake.
+pub data Halt { reason: Text }
+
+// The pen always works rightward, so on the left its ground is a mirror image.
+type Run { station: Number, side: Side, pen: Pen, variables: List<Number> }
+
+pub fn stake_side(section: Section, station: Number, side: Side, ground: Profile) -> Staked
+    fails Halt {
+  // No stake is invented.
+  claim if succeeds {
+    ground.covers(result.stake.offset) and is_on_ground(ground, result.stake)
+  }
+
+  outward = if side is :left { ground.mirrored() } else { copy ground }
+  pen = Pen.at_center(outward) else fail Halt { reason: "the center line is outside the survey" }
+  var run = Run { station, side, pen, variables: List.filled(section.variable_count, Number(0)) }
+  run.block(section.statements)
+
+  if run.pen.depth != 0 {
+    gap = numbers.exact_text(Number.units(run.pen.depth.abs()))
+    relation = if run.pen.depth > 0 { "below" } else { "above" }
+    fail Halt { reason: "the section ends {gap} {relation} the ground" }
+  }
+
+  end = run.pen.at
+  Staked {
+    stake: if side is :left { Point { ..end, offset: -end.offset } } else { end },
+    areas: areas.between(run.pen.ground, run.pen.outline),
+  }
+}
+
+fn halt(line: Int, reason: Str) -> Halt { Halt { reason: "line {line}: {reason}" } }
+
+fn Run.block(edit self, statements: [Statement]) {
+  for statement in statements {
+    @perform(statement) catch e {
+      fail match e {
+        formula.Fault(fault) => halt(statement.line, fault.message)
+        BadPiece(bad) => halt(statement.line, bad.message)
+        Halt(halted) => halted
+      }
+    }
+  }
+}
+
+fn Run.perform(edit self, statement: Statement) {
+  match statement.action {
+    :assign(slot, value) => @variables[slot] = @value(value)
+    :center(height) => @pen.start_at(@length(height)) catch Stuck(_) {
+      panic("the pen only moved vertically")
+    }
+    :piece(piece) => @draw(piece) catch Stuck(stuck) {
+      fail halt(statement.line, @describe(stuck, piece))
+    }
+  }
+}
+
+fn Run.place(self) -> Place {
+  Place {
+    station: @station,
+    distance: Number.units(@pen.at.offset),
+    height: Number.units(@pen.at.height),
+    depth: Number.units(@pen.depth),
+    variables: @variables,
+  }
+}
+
+fn Run.value(self, formula: Formula) -> Number { @place().value(formula) }
+
+table BadPiece  | message: Str {
+  too_large     | "a size, height or slant is beyond 1,000,000"
+  negative_size | "the size is negative"
+  bad_run       | "the slant's h has to be more than 0"
+  bad_rise      | "a piece that goes up or down needs a slant of more than 0"
+}
+
+fn Run.length(self, formula: Formula) -> Length {
+  Length.of(@value(formula).units) else fail BadPiece.too_large
+}
+
+fn Run.distance(self, formula: Formula) -> Distance {
+  Distance.of(@length(formula)) else fail BadPiece.negative_size
+}
+
+fn Run.draw(edit self, piece: Piece) {
+  size = piece.size.map(formula => @distance(formula))
+  if piece.slant is none and piece.heading is not :out {
+    way: Plumb = if piece.heading is :up { :up } else { :down }
+    if size is some(height) and not piece.seeks { return @pen.draw_plumb(way, height) }
+    return @pen.seek_plumb(way, size)
+  }
+
+  gradient = @gradient(piece.heading, piece.slant)
+  limit = size.map(distance => if piece.heading is :out {
+    Extent.width(distance)
+  } else {
+    Extent.height(distance)
+  })
+
+  if limit is some(extent) and not piece.seeks { return @pen.draw(gradient, extent) }
+  @pen.seek(gradient, limit)
+}
+
+fn Run.gradient(self, heading: Heading, slant: Slant?) -> Gradient {
+  given = slant else return Gradient { run: 1, rise: 0 }
+  run = @length(given.run)
+  rise = @length(given.rise)
+  if run <= 0 { fail BadPiece.bad_run }
+  if heading is not :out and rise <= 0 { fail BadPiece.bad_rise }
+
+  Gradient { run, rise: if heading is :down { -rise } else { rise } }
+}
+
+fn Run.describe(self, stuck: Stuck, piece: Piece) -> Text {
+  name = piece.kind.name
+  edge = numbers.rounded_text(@pen.ground.right_edge() * @side.sign)
+  match stuck {
+    :left_survey if piece.seeks =>
+      "the {name} leaves the survey at offset {edge} before it meets the ground"
+    :left_survey => "the {name} leaves the survey at offset {edge}"
+    :away_from_ground => "the {name} heads away from the ground"
+    :out_of_range => "the {name} reaches a height beyond 1,000,000"
+  }
+}

@@ -1,0 +1,69 @@
+import ./helpers { profile }
+import ./parser
+
+fn flat() -> Profile { profile([(-40, 100), (50, 100)]) }
+fn hillside() -> Profile { profile([(-40, 90), (40, 110)]) }
+
+fn outcome(source: Str, ground: Profile, side: Side = :right, station: Number = 0) -> Text {
+  staked = stake_side(parser.parse(source), station, side, ground) catch Halt(e) { return e.reason }
+  offset = numbers.rounded_text(staked.stake.offset)
+  height = numbers.rounded_text(staked.stake.height)
+  "{offset} {height} cut {areas.text(staked.areas.cut)} fill {areas.text(staked.areas.fill)}"
+}
+
+// Runs the pieces from 2 above level ground.
+fn from_above(pieces: Str) -> Text { outcome("center height 102; {pieces}", flat()) }
+
+test "each side has its own ground, and left offsets are negative" {
+  source = "center height 102; lane out 4; slope down at 2h:1v"
+  expect outcome(source, hillside(), :right) == "5.333 101.333 cut 0.000 fill 6.667"
+  expect outcome(source, hillside(), :left) == "-16.000 96.000 cut 0.000 fill 28.000"
+}
+
+test "a width varies along the road" {
+  source =
+    "let w = along(0: 3, 100: 5); center height ground + 2; lane out w; wall down until ground"
+  expect outcome(source, flat(), :right, 25) == "3.500 100.000 cut 0.000 fill 7.000"
+  expect outcome(source, flat(), :right, 101)
+    == "line 1: this station is outside the range of `along`"
+}
+
+test "a ditch passes through the ground, and a slope doesn't" {
+  expect from_above("ditch down 3 at 1h:1v; slope up at 1h:1v")
+    == "4.000 100.000 cut 1.000 fill 2.000"
+  expect from_above("slope down 3 at 1h:1v; slope up at 1h:1v")
+    == "2.000 100.000 cut 0.000 fill 2.000"
+}
+
+test "any piece can go on until the ground" {
+  expect from_above("lane out at -10% until ground") == "20.000 100.000 cut 0.000 fill 20.000"
+  expect from_above("curb up 1; lane out 1; wall down 9 until ground")
+    == "1.000 100.000 cut 0.000 fill 3.000"
+}
+
+test "formulas see the pen, and variables change" {
+  expect from_above(
+    "let a = 1; lane out a; set a = distance - depth; lane out a; wall down height - ground"
+  ) == "4.000 100.000 cut 0.000 fill 8.000"
+}
+
+test "a side that doesn't reach the ground has a reason and no stake" {
+  expect outcome("center height 102\nslope down at 1%", flat(), :left)
+    == "line 2: the slope leaves the survey at offset -40.000 before it meets the ground"
+  expect from_above("lane out 51") == "line 1: the lane leaves the survey at offset 50.000"
+  expect from_above("wall up until ground") == "line 1: the wall heads away from the ground"
+  expect from_above("slope down 1.5 at 1h:1v") == "the section ends 0.500 above the ground"
+  expect from_above("wall down 2.0001") == "the section ends 0.000100 below the ground"
+  expect outcome("center height 0", profile([(1, 0), (2, 0)]))
+    == "the center line is outside the survey"
+}
+
+test "a piece that makes no sense has a reason" {
+  expect from_above("lane out -1") == "line 1: the size is negative"
+  expect from_above("lane out 1000001") == "line 1: a size, height or slant is beyond 1,000,000"
+  expect from_above("wall up 1000000") == "line 1: the wall reaches a height beyond 1,000,000"
+  expect from_above("slope up at {each(0, -1)}h:1v")
+    == "line 1: the slant's h has to be more than 0"
+  expect from_above("slope down 1 at {each(0, -1)}%")
+    == "line 1: a piece that goes up or down needs a slant of more than 0"
+}

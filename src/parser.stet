@@ -2,7 +2,7 @@
 import scan
 import ./formula { Formula, Measure, Slot }
 import ./formula_parser { Standing, Variables }
-import ./section { Action, Heading, Kind, Piece, Section, Slant, Statement }
+import ./section { Action, Arm, Heading, Kind, Piece, Section, Slant, Statement }
 import ./tokens { Token, Tokens }
 
 type Parser {
@@ -13,7 +13,7 @@ type Parser {
 }
 
 // The reserved words that aren't the cases of some type.
-const keywords = "along and at center let max min not or set until"
+const keywords = "along and as at center else if let max min not or set until while"
 
 pub fn parse(source: Str) -> Section fails scan.ParseError {
   var parser = Parser { input: tokens.split(source) }
@@ -21,6 +21,7 @@ pub fn parse(source: Str) -> Section fails scan.ParseError {
     fail parser.input.error_at(parser.input.peek(), "this is nested too deeply")
   }
 
+  if parser.input.peek().kind is not :file_end { fail parser.input.expected("a statement") }
   if not parser.has_center { fail parser.input.expected("`center height`") }
   Section { statements, variable_count: parser.variable_count }
 }
@@ -29,7 +30,7 @@ fn Parser.statements(edit self) -> List<Statement> {
   var statements = List<Statement>()
   loop {
     @input.skip_line_ends()
-    if @input.peek().kind is :file_end { return statements }
+    if @is_at_block_end() { return statements }
 
     line = @input.peek().line
     statements.push(Statement { line, action: @action() })
@@ -37,7 +38,27 @@ fn Parser.statements(edit self) -> List<Statement> {
   }
 }
 
-fn Parser.is_at_statement_end(self) -> Bool { @input.peek().kind is :line_end | :file_end }
+fn Parser.is_at_block_end(self) -> Bool { @input.peek().kind is :file_end or @input.is_next("}") }
+
+fn Parser.is_at_statement_end(self) -> Bool {
+  @input.peek().kind is :line_end or @is_at_block_end()
+}
+
+fn Parser.block(edit self) -> List<Statement> {
+  max_depth 100
+
+  first_inner = @variable_count
+  @input.demand("\{")
+  body = @statements()
+  @input.demand("}")
+  @forget_variables(first_inner)
+  body
+}
+
+// Takes the variables that have this slot or a later one out of scope.
+fn Parser.forget_variables(edit self, first: Slot) {
+  if first < @variable_count { @variables.retain((_, slot) => slot < first) }
+}
 
 fn Parser.action(edit self) -> Action {
   start = copy @input.peek()
@@ -46,6 +67,8 @@ fn Parser.action(edit self) -> Action {
   if not @has_center { fail @input.expected("`center height` or `let`") }
 
   if @input.eat("set") { return @assignment() }
+  if @input.eat("if") { return @choice() }
+  if @input.eat("while") { return :repeat(@arm().0) }
 
   kind = Kind.from_name(start.text)
     else fail @input.expected("a piece, such as `lane`, or another statement")
@@ -63,6 +86,38 @@ fn Parser.center(edit self, start: Token) -> Action {
   @input.demand("height")
   @has_center = true
   :center(@formula())
+}
+
+fn Parser.choice(edit self) -> Action {
+  var arms = List<Arm>()
+  loop {
+    (arm, written) = @arm()
+    arms.push(arm)
+    if not @input.eat_across_lines("else") { break }
+    if @input.eat("if") { continue }
+
+    label =
+      @label(if Standing.from_name(written) is none { "not ({written})" } else { "not {written}" })
+    arms.push(Arm { condition: none, label, body: @block() })
+    break
+  }
+
+  :choose(arms)
+}
+
+// Parses "CONDITION [as LABEL] BLOCK". Returns the arm, and its condition as it was written.
+fn Parser.arm(edit self) -> (Arm, Text) {
+  start = @input.position
+  condition = formula_parser.parse_condition(edit @input, @variables)
+  written = @input.text_since(start)
+  label = @label(written)
+  (Arm { condition, label, body: @block() }, written)
+}
+
+fn Parser.label(edit self, fallback: Str) -> Text {
+  if not @input.eat("as") { return fallback }
+  if @input.peek().kind is not :word { fail @input.expected("a word to name this branch") }
+  @input.next().text
 }
 
 // The name comes into scope after its value, so no variable is read before it's given one.

@@ -46,3 +46,14 @@ test "a name is declared once, before it's used" {
 }
 
 expect mistake_in_body("let a = " + "(".repeat(999)) == "2:109: this is nested too deeply"
+
+test "a block has to be opened and closed, and keeps its names to itself" {
+  expect mistake_in_body("if cut lane out 3") == "2:8: expected `\{`, but found `lane`"
+  expect mistake_in_body("if cut \{") == "2:9: expected `}`, but found the end of the file"
+  expect mistake_in_body("}") == "2:1: expected a statement, but found `}`"
+  expect mistake_in_body("if cut as \{}")
+    == "2:11: expected a word to name this branch, but found `\{`"
+  expect mistake_in_body(`if cut { let a = 1 }; lane out a`) == "2:32: no number is named `a` here"
+  expect mistake_in_body(`if cut { let a = 1 } else { let a = 2 }`) == "none"
+  expect mistake_in_body("if cut \{".repeat(999)).ends_with("this is nested too deeply")
+}

@@ -1,19 +1,31 @@
 // Runs a section on one side of the road, at one station, to find its stake.
 import ./areas { Areas }
 import ./formula { Formula, Place }
+import ./branch { Branch }
 import ./ground { Point, Profile, is_on_ground }
 import ./meeting { Gradient }
 import ./numbers { Length, Number }
 import ./pen { Distance, Extent, Pen, Plumb, Stuck }
-import ./section { Heading, Piece, Section, Side, Slant, Statement }
+import ./section { Arm, Heading, Piece, Section, Side, Slant, Statement }
 
-pub data Staked { stake: Point, areas: Areas }
+pub data Staked { stake: Point, areas: Areas, branch: Branch }
 
 // Says why there's no stake.
 pub data Halt { reason: Text }
 
+// A loop that never finds the ground has to end in a reason, like any other location. Each
+// statement and each pass of a loop is one step. A real section takes some tens.
+const max_steps = 10_000
+
 // The pen always works rightward, so on the left its ground is a mirror image.
-type Run { station: Number, side: Side, pen: Pen, variables: List<Number> }
+type Run {
+  station: Number,
+  side: Side,
+  pen: Pen,
+  variables: List<Number>,
+  branch: Branch = Branch.new(),
+  steps: Size = 0,
+}
 
 pub fn stake_side(section: Section, station: Number, side: Side, ground: Profile) -> Staked
     fails Halt {
@@ -37,6 +49,7 @@ pub fn stake_side(section: Section, station: Number, side: Side, ground: Profile
   Staked {
     stake: if side is :left { Point { ..end, offset: -end.offset } } else { end },
     areas: areas.between(run.pen.ground, run.pen.outline),
+    branch: run.branch,
   }
 }
 
@@ -44,6 +57,7 @@ fn halt(line: Int, reason: Str) -> Halt { Halt { reason: "line {line}: {reason}"
 
 fn Run.block(edit self, statements: [Statement]) {
   for statement in statements {
+    @take_step(statement.line)
     @perform(statement) catch e {
       fail match e {
         formula.Fault(fault) => halt(statement.line, fault.message)
@@ -54,12 +68,33 @@ fn Run.block(edit self, statements: [Statement]) {
   }
 }
 
+fn Run.take_step(edit self, line: Int) {
+  if @steps >= max_steps {
+    fail halt(line, "the section hasn't ended after {max_steps.with_commas()} steps")
+  }
+
+  @steps += 1
+}
+
+// Runs the arm if its condition holds, and returns whether it did.
+fn Run.try_arm(edit self, arm: Arm) -> Bool {
+  if arm.condition is some(condition) and not @place().holds(condition) { return false }
+
+  @branch.enter(arm.label)
+  @block(arm.body)
+  true
+}
+
 fn Run.perform(edit self, statement: Statement) {
   match statement.action {
     :assign(slot, value) => @variables[slot] = @value(value)
     :center(height) => @pen.start_at(@length(height)) catch Stuck(_) {
       panic("the pen only moved vertically")
     }
+    :choose(arms) => for arm in arms {
+      if @try_arm(arm) { break }
+    }
+    :repeat(arm) => while @try_arm(arm) { @take_step(statement.line) }
     :piece(piece) => @draw(piece) catch Stuck(stuck) {
       fail halt(statement.line, @describe(stuck, piece))
     }

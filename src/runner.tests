@@ -67,3 +67,66 @@ test "a piece that makes no sense has a reason" {
   expect from_above("slope down 1 at {each(0, -1)}%")
     == "line 1: a piece that goes up or down needs a slant of more than 0"
 }
+
+fn branch_of(source: Str, ground: Profile, side: Side = :right) -> Text {
+  stake_side(parser.parse(source), 0, side, ground).branch.text()
+}
+
+test "a hillside is cut on one side and filled on the other" {
+  source = """
+    center height 100
+    lane out 4
+    if cut \{ slope up at 2h:1v }
+    else as fill \{ slope down at 2h:1v }
+    """
+  expect outcome(source, hillside(), :right) == "8.000 102.000 cut 4.000 fill 0.000"
+  expect outcome(source, hillside(), :left) == "-8.000 98.000 cut 0.000 fill 4.000"
+  expect branch_of(source, hillside(), :right) == "cut"
+  expect branch_of(source, hillside(), :left) == "fill"
+}
+
+test "only the first arm that holds is run, and it's named by its condition" {
+  choice = "if depth>5 \{} else if (depth > 1 # deep\n  and cut) \{} else if cut \{} else \{}"
+  taken = [90, 97, 99, 101].map(height => {
+    branch_of("center height {height}; {choice}; {to_ground(height)}", flat())
+  })
+
+  expect taken == ["depth>5", "(depth > 1 and cut)", "cut", "not cut"]
+  expect branch_of(`center height 100; if depth > 0 {} else {}`, flat()) == "not (depth > 0)"
+  expect branch_of(`center height 100; if cut { lane out 1 }`, flat()) == "-"
+}
+
+fn to_ground(height: Int) -> Text {
+  "wall {if height < 100 { "up" } else { "down" }} until ground"
+}
+
+fn benched(height: Number) -> Text {
+  """
+    center height {height}
+    slope up 6 at 1h:1v
+    while not grounded as bench \{
+      shelf out 3
+      slope up 6 at 1h:1v
+    }
+    """
+}
+
+test "a shelf is added each time that the slope climbs too high" {
+  expect outcome(benched(85), flat()) == "21.000 100.000 cut 148.500 fill 0.000"
+  expect branch_of(benched(85), flat()) == "bench x2"
+}
+
+test "a slope that meets the ground exactly at its limit gets no shelf" {
+  expect branch_of(benched(94), flat()) == "-"
+  expect branch_of(benched(93.999999), flat()) == "bench"
+}
+
+test "a shelf can be what meets the ground" {
+  ridge = profile([(0, 108), (6, 107), (10, 103), (40, 130)])
+  expect outcome(benched(100), ridge) == "7.000 106.000 cut 27.500 fill 0.000"
+}
+
+test "an endless loop gives a reason" {
+  expect from_above(each(`while fill {}`, `while fill { while fill { lane out 0 } }`))
+    == "line 1: the section hasn't ended after 10,000 steps"
+}

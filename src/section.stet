@@ -1,11 +1,19 @@
 // A cross-section as the engineer wrote it. Its statements run once for each side of the road.
-import ./formula { Formula, Slot }
+import ./formula { Condition, Formula, Slot }
 
 pub data Section { statements: List<Statement>, variable_count: Size }
 
 pub data Statement { line: Int, action: Action }
 
-pub type Action = assign(Slot, Formula) | center(Formula) | piece(Piece)
+pub type Action =
+  | assign(Slot, Formula)
+  | center(Formula)
+  | piece(Piece)
+  | choose(List<Arm>)  // Runs the first arm whose condition holds, if any.
+  | repeat(Arm)
+
+// The label stands for the arm in the printed branch. An `else` has no condition.
+pub data Arm { condition: Condition?, label: Text, body: List<Statement> }
 
 pub table Side | sign: Int {
   left         | -1

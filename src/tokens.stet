@@ -100,6 +100,26 @@ pub fn Tokens.skip_line_ends(edit self) {
   while @peek().kind is :line_end { @position += 1 }
 }
 
+// Consumes a word if it's next on this line or a later one.
+pub fn Tokens.eat_across_lines(edit self, word: Str) -> Bool {
+  start = @position
+  @skip_line_ends()
+  if @eat(word) { return true }
+  @position = start
+  false
+}
+
+// Returns the tokens since an earlier position as one line, with a space for each gap.
+pub fn Tokens.text_since(self, start: Size) -> Text {
+  var text = ""
+  for i in start..@position {
+    if i > start and @list[i].start > @list[i - 1].start + @list[i - 1].text.size { text.push(' ') }
+    text.add(@list[i].text)
+  }
+
+  text
+}
+
 pub fn Tokens.demand(edit self, text: Str) {
   if not @eat(text) { fail @expected("`{text}`") }
 }

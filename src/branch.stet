@@ -1,0 +1,24 @@
+// The branch that one side took: the label of each arm that it entered, in order.
+
+pub type Branch { entries: List<Entry> }
+
+data Entry { label: Text, times: Size }
+
+pub fn Branch.new() -> Branch { Branch { entries: [] } }
+
+pub fn Branch.enter(edit self, label: Str) {
+  if edit @entries.last() is some(last) and last.label == label {
+    last.times += 1
+  } else {
+    @entries.push(Entry { label, times: 1 })
+  }
+}
+
+// Returns text such as "cut; bench x2", or "-" if no arm was entered.
+pub fn Branch.text(self) -> Text {
+  if @entries.is_empty() { return "-" }
+
+  @entries
+    .map(entry => if entry.times == 1 { copy entry.label } else { "{entry.label} x{entry.times}" })
+    .join("; ")
+}

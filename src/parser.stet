@@ -2,38 +2,47 @@
 import scan
 import ./formula { Formula, Measure, Slot }
 import ./formula_parser { Standing, Variables }
-import ./section { Action, Arm, Heading, Kind, Piece, Section, Slant, Statement }
-import ./tokens { Token, Tokens }
+import ./section { Action, Arm, Heading, Kind, Part, Piece, Section, Side, Slant, Statement }
+import ./tokens { Tokens }
 
 type Parser {
   input: Tokens,
   variables: Variables = Map(),
   variable_count: Size = 0,
+  parts: List<Part> = [],
+  part_indexes: Map<Text, Size> = Map(),
   has_center: Bool = false,
 }
 
 // The reserved words that aren't the cases of some type.
-const keywords = "along and as at center else if let max min not or set until while"
+const keywords = "along and as at center else if let max min not or part refuse set until while"
 
 pub fn parse(source: Str) -> Section fails scan.ParseError {
   var parser = Parser { input: tokens.split(source) }
-  statements = parser.statements() catch TooDeep {} {
+  statements = parser.statements(is_top: true) catch TooDeep {} {
     fail parser.input.error_at(parser.input.peek(), "this is nested too deeply")
   }
 
   if parser.input.peek().kind is not :file_end { fail parser.input.expected("a statement") }
   if not parser.has_center { fail parser.input.expected("`center height`") }
-  Section { statements, variable_count: parser.variable_count }
+  Section { statements, parts: parser.parts, variable_count: parser.variable_count }
 }
 
-fn Parser.statements(edit self) -> List<Statement> {
+fn Parser.statements(edit self, is_top: Bool = false) -> List<Statement> {
   var statements = List<Statement>()
   loop {
     @input.skip_line_ends()
     if @is_at_block_end() { return statements }
 
     line = @input.peek().line
-    statements.push(Statement { line, action: @action() })
+    if is_top and @input.eat("part") {
+      @part()
+    } else if is_top and not @has_center {
+      statements.push(Statement { line, action: @opening_action() })
+    } else {
+      statements.push(Statement { line, action: @action() })
+    }
+
     if not @is_at_statement_end() { fail @input.expected("the end of the line") }
   }
 }
@@ -60,32 +69,81 @@ fn Parser.forget_variables(edit self, first: Slot) {
   if first < @variable_count { @variables.retain((_, slot) => slot < first) }
 }
 
+// Nothing can be drawn until the center has its height.
+fn Parser.opening_action(edit self) -> Action {
+  if @input.eat("let") { return @declaration() }
+  if not @input.eat("center") { fail @input.expected("`center height`, `let` or `part`") }
+
+  @input.demand("height")
+  @has_center = true
+  :center(@formula())
+}
+
 fn Parser.action(edit self) -> Action {
   start = copy @input.peek()
-  if @input.eat("let") { return @declaration() }
-  if @input.eat("center") { return @center(start) }
-  if not @has_center { fail @input.expected("`center height` or `let`") }
+  if start.text is "center" | "part" {
+    fail @input.error_at(
+      start,
+      if start.text == "part" {
+        "a part can't be defined inside a block"
+      } else {
+        "the center's height is given once, outside any block"
+      },
+    )
+  }
 
+  if @input.eat("let") { return @declaration() }
   if @input.eat("set") { return @assignment() }
   if @input.eat("if") { return @choice() }
   if @input.eat("while") { return :repeat(@arm().0) }
+  if @input.eat("left") { return :only(:left, @block()) }
+  if @input.eat("right") { return :only(:right, @block()) }
+  if @input.eat("refuse") { return @refusal() }
+  if @part_indexes.get(start.text) is some(index) { return @call(index) }
 
   kind = Kind.from_name(start.text)
-    else fail @input.expected("a piece, such as `lane`, or another statement")
+    else fail @input.expected("a piece, a statement or a part that's defined above")
   _ = @input.next()
   :piece(@piece(kind))
 }
 
 fn Parser.formula(edit self) -> Formula { formula_parser.parse_formula(edit @input, @variables) }
 
-fn Parser.center(edit self, start: Token) -> Action {
-  if @has_center {
-    fail @input.error_at(start, "the center's height is already given")
+// Parses "NAME(PARAMETERS) BLOCK".
+fn Parser.part(edit self) {
+  name = @new_name()
+  first_inner = @variable_count
+  var parameters = List<Slot>()
+  @input.demand("(")
+  while not @input.eat(")") {
+    parameters.push(@declare(@new_name()))
+    formula_parser.end_item(edit @input)
   }
 
-  @input.demand("height")
-  @has_center = true
-  :center(@formula())
+  body = @block()
+  @forget_variables(first_inner)
+  @part_indexes[name] = @parts.size
+  @parts.push(Part { parameters, body })
+}
+
+fn Parser.call(edit self, index: Size) -> Action {
+  name = @input.next()
+  arguments = formula_parser.parse_arguments(edit @input, @variables)
+  wanted = @parts[index].parameters.size
+  if arguments.size != wanted {
+    fail @input.error_at(name, "`{name.text}` takes {wanted.with_noun("number", "numbers")}")
+  }
+
+  :call(index, arguments)
+}
+
+fn Parser.refusal(edit self) -> Action {
+  quoted = copy @input.peek()
+  if quoted.kind is not :quoted { fail @input.expected("a reason in quotes") }
+
+  reason = @input.next().text.trim_chars("\"").trim()
+  if reason.is_empty() { fail @input.error_at(quoted, "the reason is blank") }
+  :refuse(reason)
 }
 
 fn Parser.choice(edit self) -> Action {
@@ -143,7 +201,7 @@ fn Parser.new_name(edit self) -> Text {
     fail @input.error_at(name, "`{name.text}` is a reserved word")
   }
 
-  if @variables.has(name.text) {
+  if @variables.has(name.text) or @part_indexes.has(name.text) {
     fail @input.error_at(name, "`{name.text}` is already in use")
   }
 
@@ -153,6 +211,7 @@ fn Parser.new_name(edit self) -> Text {
 fn is_reserved(word: Str) -> Bool {
   keywords.words().has(word)
     or Kind.from_name(word) is not none
+    or Side.from_name(word) is not none
     or Heading.from_name(word) is not none
     or Measure.from_name(word) is not none
     or Standing.from_name(word) is not none

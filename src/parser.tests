@@ -24,7 +24,9 @@ test "slopes and shelves always seek the ground, and other pieces do if they say
 test "the center's height is given once, before any piece" {
   expect mistake("# empty\n") == "2:1: expected `center height`, but found the end of the file"
   expect mistake("lane out 3").starts_with("1:1: expected `center height`")
-  expect mistake_in_body("center height 1") == "2:1: the center's height is already given"
+  expect mistake_in_body("center height 1")
+    == "2:1: the center's height is given once, outside any block"
+  expect mistake(`part p() { center height 1 }`).starts_with("1:12: the center's height is given")
 }
 
 test "a mistake in a piece is reported with its place" {
@@ -56,4 +58,18 @@ test "a block has to be opened and closed, and keeps its names to itself" {
   expect mistake_in_body(`if cut { let a = 1 }; lane out a`) == "2:32: no number is named `a` here"
   expect mistake_in_body(`if cut { let a = 1 } else { let a = 2 }`) == "none"
   expect mistake_in_body("if cut \{".repeat(999)).ends_with("this is nested too deeply")
+}
+
+test "a part is defined at the top, before it's used, and can't call itself" {
+  expect mistake_in_body(`part p() { p() }`).starts_with("2:12: expected a piece")
+  expect mistake_in_body(`left { part p() {} }`) == "2:8: a part can't be defined inside a block"
+  expect mistake_in_body(`part p() {}; part p() {}`) == "2:19: `p` is already in use"
+  expect mistake_in_body(`part p(a, a) {}`) == "2:11: `a` is already in use"
+  expect mistake_in_body(`part p(a) {}; p(1, 2)`) == "2:15: `p` takes 1 number"
+  expect mistake_in_body(`part p(a) {}; p(a)`) == "2:17: no number is named `a` here"
+}
+
+test "a refusal has to give a reason" {
+  expect mistake_in_body("refuse 1") == "2:8: expected a reason in quotes, but found `1`"
+  expect mistake_in_body(`refuse " "`) == "2:8: the reason is blank"
 }

@@ -6,7 +6,7 @@ import ./ground { Point, Profile, is_on_ground }
 import ./meeting { Gradient }
 import ./numbers { Length, Number }
 import ./pen { Distance, Extent, Pen, Plumb, Stuck }
-import ./section { Arm, Heading, Piece, Section, Side, Slant, Statement }
+import ./section { Arm, Heading, Part, Piece, Section, Side, Slant, Statement }
 
 pub data Staked { stake: Point, areas: Areas, branch: Branch }
 
@@ -19,6 +19,7 @@ const max_steps = 10_000
 
 // The pen always works rightward, so on the left its ground is a mirror image.
 type Run {
+  parts: [Part],
   station: Number,
   side: Side,
   pen: Pen,
@@ -36,8 +37,15 @@ pub fn stake_side(section: Section, station: Number, side: Side, ground: Profile
 
   outward = if side is :left { ground.mirrored() } else { copy ground }
   pen = Pen.at_center(outward) else fail Halt { reason: "the center line is outside the survey" }
-  var run = Run { station, side, pen, variables: List.filled(section.variable_count, Number(0)) }
-  run.block(section.statements)
+  var run = Run {
+    parts: section.parts,
+    station,
+    side,
+    pen,
+    variables: List.filled(section.variable_count, Number(0)),
+  }
+
+  run.block(section.statements) catch TooDeep {} { panic("the outermost block is one deep") }
 
   if run.pen.depth != 0 {
     gap = numbers.exact_text(Number.units(run.pen.depth.abs()))
@@ -56,12 +64,15 @@ pub fn stake_side(section: Section, station: Number, side: Side, ground: Profile
 fn halt(line: Int, reason: Str) -> Halt { Halt { reason: "line {line}: {reason}" } }
 
 fn Run.block(edit self, statements: [Statement]) {
+  max_depth 500
+
   for statement in statements {
     @take_step(statement.line)
     @perform(statement) catch e {
       fail match e {
         formula.Fault(fault) => halt(statement.line, fault.message)
         BadPiece(bad) => halt(statement.line, bad.message)
+        TooDeep(_) => halt(statement.line, "parts and blocks are nested too deeply")
         Halt(halted) => halted
       }
     }
@@ -95,10 +106,18 @@ fn Run.perform(edit self, statement: Statement) {
       if @try_arm(arm) { break }
     }
     :repeat(arm) => while @try_arm(arm) { @take_step(statement.line) }
+    :call(part, arguments) => @call(@parts[part], arguments)
+    :only(side, body) => if side == @side { @block(body) }
+    :refuse(reason) => fail halt(statement.line, reason)
     :piece(piece) => @draw(piece) catch Stuck(stuck) {
       fail halt(statement.line, @describe(stuck, piece))
     }
   }
+}
+
+fn Run.call(edit self, part: Part, arguments: [Formula]) {
+  for i, slot in part.parameters { @variables[slot] = @value(arguments[i]) }
+  @block(part.body)
 }
 
 fn Run.place(self) -> Place {

@@ -130,3 +130,36 @@ test "an endless loop gives a reason" {
   expect from_above(each(`while fill {}`, `while fill { while fill { lane out 0 } }`))
     == "line 1: the section hasn't ended after 10,000 steps"
 }
+
+test "a part takes numbers, and each side can pass its own" {
+  source = """
+    let extra = 1
+    part lanes(width, count) \{ lane out width * count }
+    part half(width) \{ lanes(width, 2); shoulder out extra; wall down until ground }
+    center height 101
+    left \{ set extra = 2; half(3) }
+    right \{ half(4) }
+    """
+  expect outcome(source, flat(), :left) == "-8.000 100.000 cut 0.000 fill 8.000"
+  expect outcome(source, flat(), :right) == "9.000 100.000 cut 0.000 fill 9.000"
+}
+
+test "the engineer can refuse a location" {
+  expect from_above(`if depth < -1 { refuse "this needs a bridge" }`)
+    == "line 1: this needs a bridge"
+}
+
+// Makes parts p0 to pN, each of which calls the one before it so many times, and then calls pN.
+fn tower(height: Int, calls: Int) -> Text {
+  var source = `part p0() {}; `
+  for i in 1..=height {
+    source.add("part p{i}() \{ {"p{i - 1}(); ".repeat(calls)} }; ")
+  }
+
+  source + "p{height}()"
+}
+
+test "parts that go too deep, or multiply without end, give a reason" {
+  expect from_above(tower(2000, 1)) == "line 1: parts and blocks are nested too deeply"
+  expect from_above(tower(60, 2)) == "line 1: the section hasn't ended after 10,000 steps"
+}

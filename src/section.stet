@@ -1,7 +1,10 @@
 // A cross-section as the engineer wrote it. Its statements run once for each side of the road.
 import ./formula { Condition, Formula, Slot }
 
-pub data Section { statements: List<Statement>, variable_count: Size }
+pub data Section { statements: List<Statement>, parts: List<Part>, variable_count: Size }
+
+// A part can only call earlier ones, so it never runs inside itself and its slots can be fixed.
+pub data Part { parameters: List<Slot>, body: List<Statement> }
 
 pub data Statement { line: Int, action: Action }
 
@@ -11,6 +14,9 @@ pub type Action =
   | piece(Piece)
   | choose(List<Arm>)  // Runs the first arm whose condition holds, if any.
   | repeat(Arm)
+  | call(part: Size, arguments: List<Formula>)
+  | only(Side, List<Statement>)
+  | refuse(Text)
 
 // The label stands for the arm in the printed branch. An `else` has no condition.
 pub data Arm { condition: Condition?, label: Text, body: List<Statement> }

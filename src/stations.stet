@@ -1,0 +1,53 @@
+// Works out which locations were asked for.
+import ./numbers { Number }
+
+// Asks for `from`, each `step` after it that's short of `to`, and `to` itself.
+pub data Interval { from: Number, to: Number, step: Number } where from <= to, step > 0
+
+// Returns each location once, in order along the road.
+pub fn list(singles: [Number], interval: Interval?) -> List<Number> {
+  claim every i in 1..result.size { result[i - 1] < result[i] }
+  claim every station: Number {
+    result.has(station)
+      == (singles.has(station) or interval is some(range) and range.asks_for(station))
+  }
+
+  var stations = copy singles
+  if interval is some(range) { stations.append(range.stations()) }
+  stations.sort()
+  stations.dedup()
+  stations
+}
+
+pub spec fn Interval.asks_for(self, station: Number) -> Bool {
+  station == @to or @from <= station < @to and (station.units - @from.units) % @step.units == 0
+}
+
+fn Interval.stations(self) -> List<Number> {
+  claim every station: Number { result.has(station) == @asks_for(station) }
+
+  var stations = List<Number>(), next = i128(@from.units)
+  while next < @to.units {
+    invariant next >= @from.units and (next - @from.units) % @step.units == 0
+    invariant every station: Number {
+      stations.has(station)
+        == (@from <= station < @to
+          and station.units < next
+          and (station.units - @from.units) % @step.units == 0)
+    }
+
+    stations.push(Number.units(Int(next)))
+    next += @step.units
+  }
+
+  stations.push(@to)
+  stations
+}
+
+expect list([], Interval { from: 0, to: 40, step: 20 }) == [0, 20, 40]
+expect list([], Interval { from: -5, to: 20, step: 20 }) == [-5, 15, 20]
+expect list([], Interval { from: 7, to: 7, step: 20 }) == [7]
+expect list([], Interval { from: 0, to: 0.3, step: 0.1 }) == [0, 0.1, 0.2, 0.3]
+expect list([50, 20, 7.5, 50], Interval { from: 0, to: 20, step: 20 }) == [0, 7.5, 20, 50]
+expect list([2, 1, 2], none) == [1, 2]
+expect list([], Interval { from: -9e12, to: 9e12, step: 9e12 }) == [-9e12, 0, 9e12]

@@ -14,9 +14,9 @@ pub fn Branch.enter(edit self, label: Str) {
   }
 }
 
-// Returns text such as "cut; bench x2", or "-" if no arm was entered.
+// Returns text such as "cut; bench x2", or "none" if no arm was entered.
 pub fn Branch.text(self) -> Text {
-  if @entries.is_empty() { return "-" }
+  if @entries.is_empty() { return "none" }
 
   @entries
     .map(entry => if entry.times == 1 { copy entry.label } else { "{entry.label} x{entry.times}" })

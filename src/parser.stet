@@ -143,6 +143,10 @@ fn Parser.refusal(edit self) -> Action {
 
   reason = @input.next().text.trim_chars("\"").trim()
   if reason.is_empty() { fail @input.error_at(quoted, "the reason is blank") }
+  if reason.char_list().any(c => c.is_unsafe_to_print()) {
+    fail @input.error_at(quoted, "the reason has a control character")
+  }
+
   :refuse(reason)
 }
 
@@ -168,7 +172,9 @@ fn Parser.arm(edit self) -> (Arm, Text) {
   start = @input.position
   condition = formula_parser.parse_condition(edit @input, @variables)
   written = @input.text_since(start)
-  label = @label(written)
+
+  // A spreadsheet would take a label that starts with a sign for a formula.
+  label = @label(if written[0] is '-' | '+' { "({written})" } else { copy written })
   (Arm { condition, label, body: @block() }, written)
 }
 

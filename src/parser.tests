@@ -72,4 +72,5 @@ test "a part is defined at the top, before it's used, and can't call itself" {
 test "a refusal has to give a reason" {
   expect mistake_in_body("refuse 1") == "2:8: expected a reason in quotes, but found `1`"
   expect mistake_in_body(`refuse " "`) == "2:8: the reason is blank"
+  expect mistake_in_body("refuse \"a\u{1b}b\"") == "2:8: the reason has a control character"
 }

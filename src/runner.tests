@@ -93,7 +93,8 @@ test "only the first arm that holds is run, and it's named by its condition" {
 
   expect taken == ["depth>5", "(depth > 1 and cut)", "cut", "not cut"]
   expect branch_of(`center height 100; if depth > 0 {} else {}`, flat()) == "not (depth > 0)"
-  expect branch_of(`center height 100; if cut { lane out 1 }`, flat()) == "-"
+  expect branch_of(`center height 100; if -depth == 0 {}`, flat()) == "(-depth == 0)"
+  expect branch_of(`center height 100; if cut { lane out 1 }`, flat()) == "none"
 }
 
 fn to_ground(height: Int) -> Text {
@@ -117,7 +118,7 @@ test "a shelf is added each time that the slope climbs too high" {
 }
 
 test "a slope that meets the ground exactly at its limit gets no shelf" {
-  expect branch_of(benched(94), flat()) == "-"
+  expect branch_of(benched(94), flat()) == "none"
   expect branch_of(benched(93.999999), flat()) == "bench"
 }
 

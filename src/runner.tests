@@ -164,3 +164,59 @@ test "parts that go too deep, or multiply without end, give a reason" {
   expect from_above(tower(2000, 1)) == "line 1: parts and blocks are nested too deeply"
   expect from_above(tower(60, 2)) == "line 1: the section hasn't ended after 10,000 steps"
 }
+
+// These include the ends of each range, and numbers that have to be rounded.
+table Odd  | text: Str {
+  zero     | "0"
+  tiny     | "0.000001"
+  third    | "1 / 3"
+  one      | "1"
+  negative | "-2"
+  huge     | "1000000"
+  vast     | "9000000000000"
+  lowest   | "-9223372036854.775807 - 0.000001"
+  depth    | "depth"
+  ground   | "ground"
+}
+
+data OddPiece {
+  kind: section.Kind,
+  heading: Heading,
+  size: Odd?,
+  slant: (Odd, Odd)?,
+  repeats: Bool,
+}
+
+fn OddPiece.source(self) -> Text {
+  var text = "{@kind.name} {@heading.name}"
+  if @size is some(size) { text.add(" {size.text}") }
+  if @slant is some((run, rise)) { text.add(" at {run.text} h : {rise.text} v") }
+  if @size is none { text.add(" until ground") }
+  if @repeats { "while not grounded \{ {text} }" } else { text }
+}
+
+test "odd pieces give a stake or a reason, and never panic" (
+  center: Odd,
+  pieces: List<OddPiece>,
+  side: Side,
+) {
+  ground = each(
+    profile([(-9, 3), (0, 0.5), (0.333333, -1), (0.333334, 7), (9, 0)]),
+    profile([(-1_000_000, 1_000_000), (0, -1_000_000), (1_000_000, 1_000_000)]),
+  )
+  body = pieces.map(piece => piece.source()).join("\n")
+  ending = `if cut { wall up until ground } else { wall down until ground }`
+  expect not outcome("center height {center.text}\n{body}\n{ending}", ground, side).is_empty()
+}
+
+const example: [u8] = embed "../examples/hillside.section"
+
+test "a damaged section is refused or run, without a panic" (
+  position: u16,
+  removed: u8,
+  inserted: Text,
+) {
+  at = Int(position) % example.size
+  damaged = concat([example[..at], inserted, example[min(at + removed % 8, example.size)..]])
+  _ = outcome(damaged.utf8_lossy(), hillside()) catch _ { "refused" }
+}

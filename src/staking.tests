@@ -52,3 +52,135 @@ test "the good side can be asked for alone" {
   expect stakes.left is none and stakes.right?.stake == point(9, 0)
   expect areas.text(stakes.areas().fill) == "18.000"
 }
+
+// The rest of this file checks whole locations against a model that shares no code with the
+// program. Every corner in it is at a whole offset, so it can walk outward one unit at a time.
+
+const benched_section = """
+  lane out 2
+  if cut \{
+    slope up 2 at 1h:1v
+    while not grounded as bench \{ shelf out 1; slope up 2 at 1h:1v }
+  } else as fill \{
+    slope down at 2h:1v
+  }
+  """
+
+type Height = Int where -6 <= it <= 6
+
+// The ground's heights at offsets -16, -12 and so on to 16.
+type Heights = [Height; 9]
+
+data Walk {
+  ground: List<F64>,
+  offset: F64 = 0.0,
+  height: F64,
+  cut: F64 = 0.0,
+  fill: F64 = 0.0,
+  is_met: Bool = false,
+  is_lost: Bool = false,
+}
+
+fn Walk.depth(self) -> F64 { @ground[0] - @height }
+fn Walk.is_over(self) -> Bool { @is_met or @is_lost }
+
+// Goes one unit outward, or as far as the ground if it's seeking.
+fn Walk.step(edit self, rise: F64, seeks: Bool) {
+  if seeks and @depth() == 0.0 { @is_met = true }
+  if not @is_met and @ground.size == 1 { @is_lost = true }
+  if @is_over() { return }
+
+  first = @depth()
+  last = @ground[1] - @height - rise
+  crosses = first * last < 0.0 or first != 0.0 and last == 0.0
+  share = if crosses { first / (first - last) } else { 1.0 }
+  @is_met = seeks and crosses
+  @add_area(if crosses { first * share / 2.0 } else { (first + last) / 2.0 })
+  if not @is_met { @add_area(last * (1.0 - share) / 2.0) }
+
+  reach = if @is_met { share } else { 1.0 }
+  @offset += reach
+  @height += rise * reach
+  _ = @ground.remove(0)
+}
+
+fn Walk.add_area(edit self, area: F64) {
+  if area > 0.0 { @cut += area } else { @fill -= area }
+}
+
+// Returns the walk at its end, and the branch that it took.
+fn walk(take ground: List<F64>, center: F64) -> (Walk, Text) {
+  var at = Walk { ground, height: center }, benches = 0
+  for _ in 0..2 { at.step(0.0, false) }
+  if at.depth() <= 0.0 {
+    while not at.is_over() { at.step(-0.5, true) }
+    return (at, "fill")
+  }
+
+  loop {
+    for _ in 0..2 { at.step(1.0, true) }
+    if at.is_over() { break }
+    benches += 1
+    at.step(0.0, true)
+  }
+
+  (
+    at,
+    match benches {
+      0 => "cut"
+      1 => "cut; bench"
+      else => "cut; bench x{benches}"
+    },
+  )
+}
+
+fn model_height(heights: Heights, offset: Int) -> F64 {
+  i = min((offset + 16) / 4, 7)
+  F64(heights[i]) + F64(heights[i + 1] - heights[i]) * F64(offset + 16 - 4 * i) / 4.0
+}
+
+fn is_close(millionths: Int, expected: F64) -> Bool {
+  (F64(millionths) / 1e6 - expected).abs() < 0.00005
+}
+
+type Quarter = Int where 0 <= it <= 4
+
+test "a location matches the model" (
+  first: Heights,
+  last: Heights,
+  center: Height,
+  station: Quarter,
+) {
+  var rows = "station,offset,height\n"
+  for i in 0..9 {
+    rows.add("0,{4 * i - 16},{first[i]}\n4,{4 * i - 16},{last[i]}\n")
+  }
+
+  side: Side = each(:left, :right)
+  outcome = Job {
+    section: parser.parse("center height {center}\n{benched_section}"),
+    survey: survey_file.read(rows),
+    only: side,
+  }.outcome_at(Number(station))
+
+  sign = if side is :left { -1 } else { 1 }
+  share = F64(station) / 4.0
+  ground = List.filled_by(
+    17,
+    i => model_height(first, sign * i) * (1.0 - share) + model_height(last, sign * i) * share,
+  )
+  (end, branch) = walk(ground, F64(center))
+  if end.is_lost {
+    expect reason(outcome)
+      .ends_with("leaves the survey at offset {16 * sign}.000 before it meets the ground")
+    return
+  }
+
+  :result(stakes) = outcome else panic("the model found a stake, but: {reason(outcome)}")
+  staked = (if side is :left { stakes.left } else { stakes.right }) else panic("no stake")
+  expect staked.branch.text() == branch
+  expect is_close(staked.stake.offset, end.offset * F64(sign))
+  expect is_close(staked.stake.height, end.height)
+  expect is_close(Int(stakes.areas().cut / 1_000_000), end.cut)
+  expect is_close(Int(stakes.areas().fill / 1_000_000), end.fill)
+}

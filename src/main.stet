@@ -94,7 +94,10 @@ fn run(options: Options) -> u8 {
 
   unstaked = rows.count(row => row.outcome is :reason(_))
   if unstaked == 0 { return 0 }
-  complain(1, "no stakes at {unstaked} of {rows.size.with_noun("location", "locations")}")
+  complain(
+    1,
+    "no stakes at {unstaked.with_commas()} of {rows.size.with_noun("location", "locations")}",
+  )
 }
 
 fn complain(exit_code: u8, message: Str) -> u8 {

@@ -65,6 +65,7 @@ fn halt(line: Int, reason: Str) -> Halt { Halt { reason: "line {line}: {reason}"
 
 fn Run.block(edit self, statements: [Statement]) {
   max_depth 500
+  claim @steps >= old @steps
 
   for statement in statements {
     @take_step(statement.line)
@@ -105,7 +106,11 @@ fn Run.perform(edit self, statement: Statement) {
     :choose(arms) => for arm in arms {
       if @try_arm(arm) { break }
     }
-    :repeat(arm) => while @try_arm(arm) { @take_step(statement.line) }
+    :repeat(arm) => while @try_arm(arm) {
+      decreases max(max_steps - @steps, 0)
+
+      @take_step(statement.line)
+    }
     :call(part, arguments) => @call(@parts[part], arguments)
     :only(side, body) => if side == @side { @block(body) }
     :refuse(reason) => fail halt(statement.line, reason)

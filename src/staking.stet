@@ -21,6 +21,7 @@ pub fn Stakes.areas(self) -> Areas {
 
 pub fn Job.rows(self, stations: [Number]) -> List<Row> {
   // Every location gets its own row, whatever goes wrong at it or at any other.
+  claim terminates
   claim succeeds
   claim result.size == stations.size
   claim every i, row in result { row.station == stations[i] }

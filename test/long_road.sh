@@ -1,0 +1,45 @@
+#!/bin/sh
+# Runs the built program on 100 km of road, with a million ground points.
+set -eu
+
+# The ground is level across the road, and rises and falls along it. A stretch of it is too narrow.
+awk 'BEGIN {
+  print "station,offset,height"
+  for (station = 0; station <= 100000; station += 20) {
+    spacing = (station >= 50000 && station <= 50100) ? 0.01 : 1
+    for (i = -100; i <= 100; i++) printf "%d,%.2f,%.3f\n", station, i * spacing, 20 * sin(station / 300)
+  }
+}' > ground.csv
+
+cat > road.section <<'END'
+center height 0
+lane out 4
+if cut {
+  slope up 6 at 1h:1v
+  while not grounded as bench { shelf out 3; slope up 6 at 1h:1v }
+} else {
+  slope down at 2h:1v
+}
+END
+
+code=0
+"$PROGRAM" road.section ground.csv --every 5 --csv > rows.csv 2> errors || code=$?
+[ "$code" = 1 ] || { echo "expected exit code 1, but got $code"; cat errors; exit 1; }
+[ "$(cat errors)" = "stakeout: no stakes at 27 of 20,001 locations" ] || { cat errors; exit 1; }
+
+# On level ground, the stake's offset follows from its height. A height that prints as a multiple of
+# 6 may have been rounded from either side of a shelf, so either offset is right for it.
+awk -F, '
+  function wrong(what) { print "wrong " what ": " $0; failed = 1; exit 1 }
+  function near(a, b) { return a - b < 0.002 && b - a < 0.002 }
+  NR == 1 { next }
+  $1 != (NR - 2) * 5 { wrong("station") }
+  $1 > 49980 && $1 < 50120 { if ($11 == "" || $3 $4 $5 $6 $7 $8 != "") wrong("reason"); next }
+  $11 != "" || $3 != -$5 || $4 != $6 { wrong("result") }
+  $6 <= 0 { if (!near($5, 4 - 2 * $6)) wrong("fill stake"); next }
+  {
+    offset = 4 + $6 + 3 * int($6 / 6)
+    if (!near($5, offset) && !($6 == 6 * int($6 / 6) && near($5, offset - 3))) wrong("cut stake")
+  }
+  END { if (!failed && NR != 20002) wrong("count of rows") }
+' rows.csv

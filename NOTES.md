@@ -18,3 +18,26 @@
 4. Cut and fill are the areas between the section and the ground, and never cancel each other.
 5. The branch that's printed is the one that placed the stake.
 6. A mistake in a section or a survey is reported, and never hangs or crashes the command.
+
+## Other rules
+
+- Numbers have six decimal places. A survey's extra places are rounded, and a section's or an
+  option's are refused. Results print with three, but a station prints with six if it needs them.
+- Offsets, heights, sizes and the numbers in a slant are within 1,000,000 of zero, so that the
+  geometry can be exact. Stations and other numbers may have 12 digits before the point.
+- A point that's within half a millionth of the ground is `grounded`.
+- A piece that seeks the ground and starts on it has no length.
+- Pieces may follow a meeting, as for a ditch at the toe of a fill. The stake is at the very end.
+- A meeting at the survey's outermost point counts. A fixed piece that goes beyond it gives a reason.
+- `along` gives a reason outside its first and last stations, so that no design is made up either. A
+  `let` is worked out where it stands, even if nothing uses it.
+- A side that hasn't ended after 10,000 statements and loop passes gives a reason. So does one whose
+  blocks and parts run 500 deep. Text that nests more than 100 deep is refused.
+- A name can't be declared again while it's in scope, and a part can't call itself.
+- Each side starts with fresh variables.
+- A side that entered no arm or loop has the branch `none`.
+- Areas are measured to the section's own outline, with no allowance for pavement or topsoil.
+- A survey is refused if a station has only one point, or two heights at one offset. Give a cliff a
+  small width. Column names ignore case, and other columns are ignored.
+- Rows are printed together at the end, and take about 1 KB of memory each until then.
+- If the output can't be written, the exit code is 3, or 141 for a closed pipe.

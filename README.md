@@ -102,6 +102,6 @@ These are proved, for calls that don't panic:
 - Neither area is ever negative.
 
 These are only tested: reading the options and both files, what each statement means, the heights of
-blended ground, the sizes of the areas, the branch, the printing, and that nothing panics. The tests
-compare whole locations with an independent model, try odd and damaged input, and run 100 km of road
-through the built program.
+blended ground, the sizes of the areas, the branch, the printing, the code that joins these steps, and
+that nothing panics. The tests compare whole locations with an independent model, try odd and damaged
+input, and run 100 km of road through the built program.

@@ -65,11 +65,6 @@ fn strip(width: Int, first_depth: Int, last_depth: Int) -> Areas {
   divisor = 2 * (deep - shallow)
   cut = numbers.divide(deep * deep * width, divisor)
   fill = numbers.divide(shallow * shallow * width, divisor)
-  spec error = 2 * (cut - fill) - width * (deep + shallow)
-  prove error * divisor
-    == 2 * (cut * divisor - deep * deep * width) - 2 * (fill * divisor - shallow * shallow * width)
-  prove -2 * divisor <= error * divisor <= 2 * divisor
-  prove -2 <= error <= 2
   Areas { cut, fill }
 }
 

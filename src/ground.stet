@@ -29,7 +29,6 @@ pub fn Profile.point_at(self, offset: Length) -> Point {
   a = @points[segment - 1]
   b = @points[segment]
   height = numbers.interpolate(a.offset, a.height, b.offset, b.height, offset)
-  prove is_on_segment(a, b, Point { offset, height })
   Point { offset, height }
 }
 

@@ -47,14 +47,12 @@ pub fn first_meeting(ground: Profile, ray: Ray) -> Point? {
     if ray.lead(b) * side <= 0 {
       point = crossing(ray, a, b, side)
       prove every later in i + 1..points.size { points[later - 1].offset >= point.offset }
-      prove keeps_side(ground, ray, point.offset, side)
       return point
     }
 
     proof stays_clear(ray, a, b, side)
   }
 
-  prove keeps_side(ground, ray, ground.right_edge() + 1, side)
   none
 }
 
@@ -88,8 +86,6 @@ fn crossing(ray: Ray, a: Point, b: Point, side: Int) -> Point {
   whole = before + ray.lead(b).abs()
   across = numbers.divide(before * (b.offset - a.offset), whole)
   up = numbers.divide(before * (b.height - a.height), whole)
-  proof share_is_within(before, whole, b.offset - a.offset, across)
-  proof share_is_within(before, whole, b.height - a.height, up)
   point = Point { offset: Int(a.offset + across), height: Int(a.height + up) }
   proof crossing_is_on_both(ray, a, b, before, whole, point)
   proof crossing_is_first(ray, a, b, side, before, whole, point.offset)

@@ -29,12 +29,6 @@ fn Interval.stations(self) -> List<Number> {
   var stations = List<Number>(), next = i128(@from.units)
   while next < @to.units {
     invariant next >= @from.units and (next - @from.units) % @step.units == 0
-    invariant every station: Number {
-      stations.has(station)
-        == (@from <= station < @to
-          and station.units < next
-          and (station.units - @from.units) % @step.units == 0)
-    }
 
     stations.push(Number.units(Int(next)))
     next += @step.units

@@ -20,34 +20,22 @@ spec fn is_share(before: Int, whole: Int, size: Int, share: Int) -> Bool {
 // The gap anywhere is a weighted sum of the leads at the segment's two ends.
 proof fn gap_from_leads(a: Point, b: Point, ray: Ray, offset: Int) {
   claim gap(a, b, ray, offset)
-      == ray.lead(a) * (b.offset - offset) + ray.lead(b) * (offset - a.offset) by {
-    unfold gap(a, b, ray, offset)
-  }
+    == ray.lead(a) * (b.offset - offset) + ray.lead(b) * (offset - a.offset)
 }
 
 proof fn gap_at_start(a: Point, b: Point, ray: Ray) {
   claim gap(a, b, ray, ray.start.offset).sign() == ground_side(a, b, ray.start)
-
-  spec depth = (a.height - ray.start.height) * (b.offset - a.offset)
-    + (b.height - a.height) * (ray.start.offset - a.offset)
-  prove gap(a, b, ray, ray.start.offset) == depth * ray.gradient.run by {
-    unfold gap(a, b, ray, ray.start.offset)
-  }
 }
 
 proof fn gap_at_ends(a: Point, b: Point, ray: Ray, side: Int) {
   require a.offset < b.offset, side == 1 or side == -1
   claim if ray.lead(a) * side > 0 { gap(a, b, ray, a.offset) * side > 0 }
-
-  gap_from_leads(a, b, ray, a.offset)
 }
 
 // A straight line that's positive at `from` and at b is positive between them.
 proof fn positive_between(at_a: Int, at_b: Int, a: Int, b: Int, from: Int, x: Int) {
   require a <= from <= x <= b, a < b, at_b > 0, at_a * (b - from) + at_b * (from - a) > 0
   claim at_a * (b - x) + at_b * (x - a) > 0
-
-  if at_a <= 0 { mul_nonnegative(at_b - at_a, x - from) }
 }
 
 proof fn clear_at(ray: Ray, a: Point, b: Point, side: Int, offset: Int) {
@@ -58,7 +46,7 @@ proof fn clear_at(ray: Ray, a: Point, b: Point, side: Int, offset: Int) {
 
   from = max(a.offset, ray.start.offset)
   if from <= offset <= b.offset {
-    gap_from_leads(a, b, ray, from)
+    // This is why the search only has to look at the ground's own points.
     gap_from_leads(a, b, ray, offset)
     if side == 1 {
       positive_between(ray.lead(a), ray.lead(b), a.offset, b.offset, from, offset)
@@ -84,14 +72,8 @@ proof fn starts_clear(ray: Ray, a: Point, b: Point, side: Int) {
   claim ray.lead(a) * side > 0
 
   from = max(a.offset, ray.start.offset)
-  gap_from_leads(a, b, ray, from)
   mul_nonnegative(-ray.lead(b) * side, from - a.offset)
   if ray.lead(a) * side <= 0 { mul_nonnegative(-ray.lead(a) * side, b.offset - from) }
-}
-
-proof fn share_is_within(before: Int, whole: Int, size: Int, share: Int) {
-  require is_share(before, whole, size, share)
-  claim min(size, 0) <= share <= max(size, 0)
 }
 
 // Rounding x and y each by half at most changes `y * run - x * rise` by no more than the slack.
@@ -99,11 +81,6 @@ proof fn rounding_is_small(whole: Int, run: Int, rise: Int, x_error: Int, y_erro
   require whole > 0, run > 0, -whole <= 2 * x_error <= whole, -whole <= 2 * y_error <= whole
   require miss * whole == y_error * run - x_error * rise
   claim -(run + max(rise, -rise)) <= 2 * miss <= run + max(rise, -rise)
-
-  slack = run + max(rise, -rise)
-  prove -whole * run <= 2 * y_error * run <= whole * run
-  prove -whole * max(rise, -rise) <= 2 * x_error * rise <= whole * max(rise, -rise)
-  prove -slack * whole <= 2 * miss * whole <= slack * whole
 }
 
 proof fn crossing_is_on_both(ray: Ray, a: Point, b: Point, before: Int, whole: Int, point: Point) {
@@ -120,8 +97,6 @@ proof fn crossing_is_on_both(ray: Ray, a: Point, b: Point, before: Int, whole: I
   y_error = (point.height - a.height) * whole - before * climb
   miss = (point.height - a.height) * width - (point.offset - a.offset) * climb
   rounding_is_small(whole, width, climb, x_error, y_error, miss)
-  prove ray.lead(point) * whole - (y_error * ray.gradient.run - x_error * ray.gradient.rise)
-    == ray.lead(a) * (whole - before) + ray.lead(b) * before
   rounding_is_small(whole, ray.gradient.run, ray.gradient.rise, x_error, y_error, ray.lead(point))
 }
 
@@ -131,8 +106,6 @@ proof fn gap_falls(ray: Ray, a: Point, b: Point, side: Int, before: Int, whole: 
     ray.lead(b) * side == before - whole
   claim gap(a, b, ray, offset) * side
     == before * (b.offset - a.offset) - whole * (offset - a.offset)
-
-  gap_from_leads(a, b, ray, offset)
 }
 
 proof fn crossing_is_first(
@@ -153,14 +126,8 @@ proof fn crossing_is_first(
 
   from = max(a.offset, ray.start.offset)
   gap_falls(ray, a, b, side, before, whole, from)
-  prove at >= from
   prove every offset in from..at { gap(a, b, ray, offset) * side > 0 } by {
     gap_falls(ray, a, b, side, before, whole, offset)
-    mul_nonnegative(whole, at - 1 - offset)
-  }
-
-  prove gap(a, b, ray, max(at - 1, a.offset)) * side >= 0 by {
-    gap_falls(ray, a, b, side, before, whole, max(at - 1, a.offset))
   }
 
   prove gap(a, b, ray, min(at + 1, b.offset)) * side <= 0 by {

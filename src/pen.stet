@@ -74,11 +74,14 @@ pub fn Pen.seek(edit self, gradient: Gradient, limit: Extent?) {
     return @land(point)
   }
 
-  was_below = @depth > 0
+  side = @depth.sign()
   @move_to(end else fail Stuck.left_survey)
+  if @depth.sign() != -side { return }
 
-  // Rounding the end can take it through ground that the exact line was just short of.
-  if was_below != (@depth > 0) { @land(@ground.point_at(@at.offset)) }
+  // Rounding the end took it through ground that the exact line was just short of. If that's a
+  // cliff's face, the ground at the rounded offset is far from the line, but the meeting isn't.
+  if found is some(point) and point.offset == @at.offset { return @land(point) }
+  @land(@ground.point_at(@at.offset))
 }
 
 // Draws a vertical piece of a fixed size, which may pass through the ground.

@@ -48,6 +48,20 @@ test "rounding a limit doesn't take a slope through the ground" {
   expect pen.at.offset == 666_667 and pen.depth == 0
 }
 
+test "a limit that's rounded into a cliff ends on its face, and not on its top" {
+  // The limit is at offset 0.5000006, and the meeting at 0.5000008. Both round to 0.500001.
+  var pen = pen_over([(0, 0), (0.5, 0), (0.500001, 12), (9, 12)], 15)
+  pen.seek(Gradient { run: 1, rise: -10 }, :height(5_000_006))
+  expect pen.at == point(0.500001, 9.999992) and pen.depth == 0
+}
+
+test "a limit that's rounded through the ground ends on it, though the exact line stays clear" {
+  // The limit is at offset 0.5000004, which rounds back to where the ground is still high.
+  var pen = pen_over([(0, 9.999998), (0.5, 9.999998), (0.500001, -100), (9, -100)], 15)
+  pen.seek(Gradient { run: 1, rise: -10 }, :height(5_000_004))
+  expect pen.at == point(0.5, 9.999998) and pen.depth == 0
+}
+
 test "no piece leaves the survey" {
   var pen = over_flat(11)
   expect pen.seek(falling, each(none, :width(21 * unit))) fails :left_survey

@@ -24,6 +24,7 @@ pub fn Profile.segment_at(self, offset: Length) -> Int {
 pub fn Profile.point_at(self, offset: Length) -> Point {
   require @covers(offset)
   claim result.offset == offset and is_on_ground(self, result)
+  claim result.height == @height_at(offset)
 
   segment = @segment_at(offset)
   a = @points[segment - 1]
@@ -41,6 +42,30 @@ pub fn Profile.mirrored(self) -> Profile {
   }
 
   Profile { points: @points.reversed().map(point => Point { ..point, offset: -point.offset }) }
+}
+
+// The ground's height to the nearest millionth, at an offset that the profile covers.
+pub spec fn Profile.height_at(self, offset: Int) -> Int {
+  opaque
+
+  claim every i in 1..@points.size {
+    if @points[i - 1].offset <= offset <= @points[i].offset {
+      result == height_between(@points[i - 1], @points[i], offset)
+    }
+  }
+
+  next = max(@points.find_where(point => point.offset >= offset) else 1, 1)
+  prove every i in 1..@points.size {
+    if @points[i - 1].offset <= offset <= @points[i].offset {
+      i == next or i == next + 1 and offset == @points[next].offset
+    }
+  }
+
+  height_between(@points[next - 1], @points[next], offset)
+}
+
+pub spec fn height_between(a: Point, b: Point, offset: Int) -> Int {
+  numbers.on_line(a.offset, a.height, b.offset, b.height, offset)
 }
 
 // The point is within the survey, and on the ground but for rounding.

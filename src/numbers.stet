@@ -24,10 +24,32 @@ pub fn interpolate(from: Int, first: Int, to: Int, last: Int, at: Int) -> Int {
   claim from - to
     <= 2 * ((result - first) * (to - from) - (last - first) * (at - from))
     <= to - from
+  claim result == on_line(from, first, to, last, at)
 
   change = (i128(last) - first).mul_div(i128(at) - from, i128(to) - from, :half_up)
     else panic("a share of a difference fits")
   Int(first + change)
+}
+
+// The whole number nearest to that line. A tie goes toward `last`.
+pub spec fn on_line(from: Int, first: Int, to: Int, last: Int, at: Int) -> Int {
+  opaque
+
+  claim if from < to {
+    from - to <= 2 * ((result - first) * (to - from) - (last - first) * (at - from)) <= to - from
+  }
+
+  claim if from < to and at == from { result == first }
+  claim if from < to and at == to { result == last }
+
+  if from >= to { return first }
+  run = to - from
+  change = (last - first) * (at - from)
+  if change >= 0 {
+    first + (2 * change + run).floor_div(2 * run)
+  } else {
+    first - (run - 2 * change).floor_div(2 * run)
+  }
 }
 
 // Formats a count of millionths with three decimal places.

@@ -30,6 +30,12 @@ pub fn Survey.terrain_at(self, station: Number, max_gap: Number?) -> Terrain {
 
   // No ground is made up beyond what was surveyed, along the road or across it.
   claim if succeeds { @supports(station, result.profile) }
+  claim if succeeds { @has_terrain(station, max_gap, result) }
+
+  // Between two profiles, it's refused only if they're too far apart or share no width.
+  claim every i in 1..@profiles.size {
+    if can_blend(@profiles[i - 1], @profiles[i], station, max_gap) { succeeds }
+  }
 
   if station < @first_station() { fail NoGround.before_survey }
   if station > @last_station() { fail NoGround.after_survey }
@@ -56,6 +62,57 @@ pub spec fn Survey.supports(self, station: Number, profile: Profile) -> Bool {
     }
 }
 
+// This is the survey's ground at the station, and its source says how it's known.
+pub spec fn Survey.has_terrain(self, station: Number, max_gap: Number?, terrain: Terrain) -> Bool {
+  match terrain.source {
+    :surveyed => any known in @profiles {
+      known.station == station and known.profile == terrain.profile
+    }
+    :interpolated => any i in 1..@profiles.size {
+      can_blend(@profiles[i - 1], @profiles[i], station, max_gap)
+        and is_blend(@profiles[i - 1], @profiles[i], station, terrain.profile)
+    }
+  }
+}
+
+pub spec fn can_blend(
+  before: Surveyed,
+  after: Surveyed,
+  station: Number,
+  max_gap: Number?,
+) -> Bool {
+  before.station < station < after.station
+    and (if max_gap is some(limit) { after.station.units - before.station.units <= limit.units })
+    and before.profile.left_edge() < after.profile.right_edge()
+    and after.profile.left_edge() < before.profile.right_edge()
+}
+
+// The profile has the width that the two share, and every bend that either has within it. Each of
+// its heights is rounded twice, across the road and then along it, by half a millionth at most.
+pub spec fn is_blend(before: Surveyed, after: Surveyed, station: Number, profile: Profile) -> Bool {
+  profile.left_edge() == max(before.profile.left_edge(), after.profile.left_edge())
+    and profile.right_edge() == min(before.profile.right_edge(), after.profile.right_edge())
+    and has_bends_of(profile, before.profile)
+    and has_bends_of(profile, after.profile)
+    and every point in profile.points {
+      point.height == numbers.on_line(
+        before.station.units,
+        before.profile.height_at(point.offset),
+        after.station.units,
+        after.profile.height_at(point.offset),
+        station.units,
+      )
+    }
+}
+
+pub spec fn has_bends_of(profile: Profile, other: Profile) -> Bool {
+  every bend in other.points {
+    if profile.covers(bend.offset) {
+      any point in profile.points { point.offset == bend.offset }
+    }
+  }
+}
+
 pub spec fn is_within(inner: Profile, outer: Profile) -> Bool {
   outer.covers(inner.left_edge()) and outer.covers(inner.right_edge())
 }
@@ -67,18 +124,39 @@ fn blend(before: Surveyed, after: Surveyed, station: Number) -> Profile {
     is_within(result, before.profile) and is_within(result, after.profile)
   }
 
+  claim if succeeds { is_blend(before, after, station, result) }
+  claim succeeds == can_blend(before, after, station, none)
+
   var offsets = (before.profile.points + after.profile.points).map(point => point.offset)
   offsets.retain(offset => before.profile.covers(offset) and after.profile.covers(offset))
   offsets.sort()
   offsets.dedup()
+  spec left = max(before.profile.left_edge(), after.profile.left_edge())
+  spec right = min(before.profile.right_edge(), after.profile.right_edge())
+  prove every offset in offsets { left <= offset <= right }
+  prove every bend in before.profile.points {
+    if left <= bend.offset <= right { offsets.has(bend.offset) }
+  }
+
+  prove every bend in after.profile.points {
+    if left <= bend.offset <= right { offsets.has(bend.offset) }
+  }
+
+  prove if left <= right { offsets.has(left) and offsets.has(right) }
+  prove if left <= right { offsets[0] == left and offsets[offsets.size - 1] == right }
   if offsets.size < 2 { fail NoGround.no_overlap }
 
-  Profile {
+  blended = Profile {
     points: offsets.map(offset => Point {
       offset,
       height: blended_height(before, after, station, offset),
     }),
   }
+
+  prove blended.left_edge() == left and blended.right_edge() == right
+  prove has_bends_of(blended, before.profile)
+  prove has_bends_of(blended, after.profile)
+  blended
 }
 
 fn blended_height(before: Surveyed, after: Surveyed, station: Number, offset: Length) -> Length {

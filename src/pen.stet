@@ -1,7 +1,9 @@
 // Draws one side of a section, piece by piece, from the center line to the right.
 import ./ground { Point, Profile, is_on_ground }
-import ./meeting { Gradient, Ray, is_clear_before }
+import ./meeting { Gradient, Ray, is_clear_before, is_on_ray }
 import ./numbers { Length }
+
+part proofs/pen
 
 pub type Distance = Length where it >= 0
 
@@ -50,6 +52,8 @@ pub fn Pen.start_at(edit self, height: Length) {
 
 // Draws a piece of a fixed size, which may pass through the ground.
 pub fn Pen.draw(edit self, gradient: Gradient, extent: Extent) {
+  claim if succeeds { is_fixed_end(Ray { start: old @at, gradient }, extent, @at) }
+
   @move_to(target(@at, gradient, extent))
 }
 
@@ -63,12 +67,24 @@ pub fn Pen.seek(edit self, gradient: Gradient, limit: Extent?) {
     is_clear_before(@ground, Ray { start: old @at, gradient }, @ground.right_edge() + 1)
   }
 
+  claim if fails {
+    fails Stuck.left_survey
+      or limit is some(extent)
+        and target(old @at, gradient, extent).height.abs() > numbers.max_length
+  }
+
   claim (old @depth) * @depth >= 0
   claim if succeeds and limit is none { @depth == 0 }
 
+  // Nor does it stop short of both the ground and its limit, go past its limit, or leave its line.
+  claim if succeeds {
+    is_seeking_end(@ground, Ray { start: old @at, gradient }, limit, @at)
+  }
+
   if @depth == 0 { return }
 
-  found = meeting.first_meeting(@ground, Ray { start: @at, gradient })
+  ray = Ray { start: @at, gradient }
+  found = meeting.first_meeting(@ground, ray)
   end = limit.map(extent => target(@at, gradient, extent))
   if found is some(point) and (end is not some(last) or not is_past(@at, point, last)) {
     return @land(point)
@@ -81,11 +97,15 @@ pub fn Pen.seek(edit self, gradient: Gradient, limit: Extent?) {
   // Rounding the end took it through ground that the exact line was just short of. If that's a
   // cliff's face, the ground at the rounded offset is far from the line, but the meeting isn't.
   if found is some(point) and point.offset == @at.offset { return @land(point) }
+  spec clear_to = found?.offset else (@ground.right_edge() + 1)
+  proof ground_is_on_ray(@ground, ray, clear_to, @at)
   @land(@ground.point_at(@at.offset))
 }
 
 // Draws a vertical piece of a fixed size, which may pass through the ground.
 pub fn Pen.draw_plumb(edit self, way: Plumb, height: Distance) {
+  claim if succeeds { climb(old @at, way, @at) == height }
+
   @move_to(Target { offset: @at.offset, height: @at.height + way.sign * height })
 }
 
@@ -93,6 +113,8 @@ pub fn Pen.draw_plumb(edit self, way: Plumb, height: Distance) {
 pub fn Pen.seek_plumb(edit self, way: Plumb, limit: Distance?) {
   claim (old @depth) * @depth >= 0  // It never passes through the ground.
   claim if succeeds and limit is none { @depth == 0 }
+  claim if succeeds { is_plumb_seeking_end(@ground, old @at, way, limit, @at) }
+  claim if fails Stuck.away_from_ground { limit is none and (old @depth) * way.sign < 0 }
 
   if @depth == 0 { return }
 
@@ -145,4 +167,58 @@ fn target(start: Point, gradient: Gradient, extent: Extent) -> Target {
 fn is_past(start: Point, point: Point, end: Target) -> Bool {
   if point.offset != end.offset { return point.offset > end.offset }
   (point.height - start.height).abs() > (end.height - start.height).abs()
+}
+
+// A piece of a fixed size ends on its line, at that size.
+pub spec fn is_fixed_end(ray: Ray, extent: Extent, end: Point) -> Bool {
+  end.offset >= ray.start.offset and is_on_ray(ray, end) and match extent {
+    :width(width) => end.offset - ray.start.offset == width
+    :height(height) => (end.height - ray.start.height) * ray.gradient.rise.sign() == height
+  }
+}
+
+// A seeking piece ends on its line, at the ground or its limit, and is past neither.
+pub spec fn is_seeking_end(ground: Profile, ray: Ray, limit: Extent?, end: Point) -> Bool {
+  end.offset >= ray.start.offset
+    and is_on_ray(ray, end)
+    and (is_on_ground(ground, end) or limit is some(extent) and is_fixed_end(ray, extent, end))
+    and (is_on_ground(ground, end)
+      or depth_of(ground, end).sign() == depth_of(ground, ray.start).sign())
+    and is_clear_before(ground, ray, end.offset)
+    and (if limit is some(extent) { is_in_reach(ray, extent, end.offset) })
+}
+
+pub spec fn depth_of(ground: Profile, point: Point) -> Int {
+  ground.height_at(point.offset) - point.height
+}
+
+// The offset is at most half a millionth beyond where the ray has that size.
+pub spec fn is_in_reach(ray: Ray, extent: Extent, offset: Int) -> Bool {
+  across = offset - ray.start.offset
+  match extent {
+    :width(width) => across <= width
+    :height(height) => (2 * across - 1) * ray.gradient.rise.abs() <= 2 * height * ray.gradient.run
+  }
+}
+
+// How far a vertical piece went the given way, or none if it wasn't vertical.
+pub spec fn climb(start: Point, way: Plumb, end: Point) -> Int? {
+  if end.offset != start.offset { return none }
+  if way is :up { end.height - start.height } else { start.height - end.height }
+}
+
+// A vertical seeking piece ends at the ground or its limit, and is past neither.
+pub spec fn is_plumb_seeking_end(
+  ground: Profile,
+  start: Point,
+  way: Plumb,
+  limit: Distance?,
+  end: Point,
+) -> Bool {
+  height = climb(start, way, end) else return false
+  level = ground.height_at(start.offset)
+  height >= 0
+    and (is_on_ground(ground, end) or limit is some(most) and height == most)
+    and not (min(start.height, end.height) < level < max(start.height, end.height))
+    and (if limit is some(most) { height <= most })
 }

@@ -3,7 +3,7 @@ import ./areas { Areas }
 import ./formula { Formula, Place }
 import ./branch { Branch }
 import ./ground { Point, Profile, is_on_ground }
-import ./meeting { Gradient }
+import ./meeting { Gradient, Ray }
 import ./numbers { Length, Number }
 import ./pen { Distance, Extent, Pen, Plumb, Stuck }
 import ./section { Arm, Heading, Part, Piece, Section, Side, Slant, Statement }
@@ -33,6 +33,15 @@ pub fn stake_side(section: Section, station: Number, side: Side, ground: Profile
   // No stake is invented.
   claim if succeeds {
     ground.covers(result.stake.offset) and is_on_ground(ground, result.stake)
+  }
+
+  // Only a piece draws anything, and it does so over this side's ground.
+  claim never uses Pen.draw except [Run.draw]
+  claim never uses Pen.seek except [Run.draw]
+  claim never uses Pen.draw_plumb except [Run.draw]
+  claim never uses Pen.seek_plumb except [Run.draw]
+  claim before Run.draw(run, _) {
+    run.station == station and faces(ground, side, run.pen.ground)
   }
 
   outward = if side is :left { ground.mirrored() } else { copy ground }
@@ -66,8 +75,13 @@ fn halt(line: Int, reason: Str) -> Halt { Halt { reason: "line {line}: {reason}"
 fn Run.block(edit self, statements: [Statement]) {
   max_depth 500
   claim @steps >= old @steps
+  claim before Run.draw(run, _) {
+    run.station == old @station and run.pen.ground == old @pen.ground
+  }
 
   for statement in statements {
+    invariant @steps >= old @steps
+
     @take_step(statement.line)
     @perform(statement) catch e {
       fail match e {
@@ -98,6 +112,13 @@ fn Run.try_arm(edit self, arm: Arm) -> Bool {
 }
 
 fn Run.perform(edit self, statement: Statement) {
+  claim @steps >= old @steps
+
+  // A piece is drawn as it was written, from where the last one ended.
+  claim if succeeds and statement.action is :piece(piece) {
+    is_drawn(piece, (old self).place(), @pen.ground, old @pen.at, @pen.at)
+  }
+
   match statement.action {
     :assign(slot, value) => @variables[slot] = @value(value)
     :center(height) => @pen.start_at(@length(height)) catch Stuck(_) {
@@ -153,6 +174,10 @@ fn Run.distance(self, formula: Formula) -> Distance {
 }
 
 fn Run.draw(edit self, piece: Piece) {
+  claim if succeeds {
+    is_drawn(piece, (old self).place(), @pen.ground, old @pen.at, @pen.at)
+  }
+
   size = piece.size.map(formula => @distance(formula))
   if piece.slant is none and piece.heading is not :out {
     way: Plumb = if piece.heading is :up { :up } else { :down }
@@ -191,4 +216,62 @@ fn Run.describe(self, stuck: Stuck, piece: Piece) -> Text {
     :away_from_ground => "the {name} heads away from the ground"
     :out_of_range => "the {name} reaches a height beyond 1,000,000"
   }
+}
+
+// `outward` is the ground as it's seen from the center line, looking to this side.
+pub spec fn faces(ground: Profile, side: Side, outward: Profile) -> Bool {
+  if side is :right { return outward == ground }
+
+  outward.points.size == ground.points.size and every i, point in outward.points {
+    point.offset == -ground.points[ground.points.size - 1 - i].offset
+      and point.height == ground.points[ground.points.size - 1 - i].height
+  }
+}
+
+// The piece, with its numbers worked out at this place, runs from `start` to `end`. A slope or a
+// shelf seeks the ground whatever else it says.
+spec fn is_drawn(piece: Piece, place: Place, ground: Profile, start: Point, end: Point) -> Bool {
+  seeks = piece.seeks or piece.kind is :slope | :shelf
+  var size: Distance? = none
+  if piece.size is some(formula) {
+    length = millionths(place, formula) else return false
+    if length < 0 { return false }
+    size = length
+  }
+
+  if piece.slant is none and piece.heading is not :out {
+    way: Plumb = if piece.heading is :up { :up } else { :down }
+    if seeks {
+      return pen.is_plumb_seeking_end(ground, start, way, size, end)
+    }
+
+    return size is some(height) and pen.climb(start, way, end) == height
+  }
+
+  gradient = gradient_of(piece, place) else return false
+  ray = Ray { start, gradient }
+  limit = size.map(distance => if piece.heading is :out {
+    Extent.width(distance)
+  } else {
+    Extent.height(distance)
+  })
+
+  if seeks { return pen.is_seeking_end(ground, ray, limit, end) }
+  limit is some(extent) and pen.is_fixed_end(ray, extent, end)
+}
+
+spec fn gradient_of(piece: Piece, place: Place) -> Gradient? {
+  slant = piece.slant else return Gradient { run: 1, rise: 0 }
+  run = try millionths(place, slant.run)
+  rise = try millionths(place, slant.rise)
+  match piece.heading {
+    :out if run > 0 => Gradient { run, rise }
+    :up if run > 0 and rise > 0 => Gradient { run, rise }
+    :down if run > 0 and rise > 0 => Gradient { run, rise: -rise }
+    else => none
+  }
+}
+
+spec fn millionths(place: Place, formula: Formula) -> Length? {
+  if place.value(formula) returns number { Length.of(number.units) } else { none }
 }

@@ -27,7 +27,7 @@ pub type Pen {
   // Every corner so far, which ends with `at`.
   pub readonly outline: List<Point>,
 }
-  claim @ground.covers(@at.offset)
+  claim @ground.covers(@at.offset), @at.offset >= 0
   claim if @depth == 0 { is_on_ground(@ground, @at) }
   claim @depth == 0 or @depth == @ground.point_at(@at.offset).height - @at.height
 
@@ -128,6 +128,8 @@ pub fn Pen.seek_plumb(edit self, way: Plumb, limit: Distance?) {
 }
 
 fn Pen.move_to(edit self, end: Target) {
+  proved require end.offset >= @at.offset
+
   if not (@ground.left_edge() <= end.offset <= @ground.right_edge()) { fail Stuck.left_survey }
 
   point = Point {
@@ -143,7 +145,7 @@ fn Pen.move_to(edit self, end: Target) {
 }
 
 fn Pen.land(edit self, point: Point) {
-  proved require is_on_ground(@ground, point)
+  proved require is_on_ground(@ground, point), point.offset >= @at.offset
 
   @depth = 0
   @at = point

@@ -35,6 +35,10 @@ pub fn stake_side(section: Section, station: Number, side: Side, ground: Profile
     ground.covers(result.stake.offset) and is_on_ground(ground, result.stake)
   }
 
+  // It's on its own side of the center line.
+  claim if succeeds and side is :left { result.stake.offset <= 0 }
+  claim if succeeds and side is :right { result.stake.offset >= 0 }
+
   // Only a piece draws anything, and it does so over this side's ground.
   claim never uses Pen.draw except [Run.draw]
   claim never uses Pen.seek except [Run.draw]

@@ -1,6 +1,6 @@
 // Gives each location a result or a reason.
 import ./areas { Areas }
-import ./ground { is_on_ground }
+import ./ground { Profile, is_on_ground }
 import ./numbers { Number }
 import ./runner { Halt, Staked }
 import ./section { Section, Side }
@@ -26,10 +26,21 @@ pub fn Job.rows(self, stations: [Number]) -> List<Row> {
   claim result.size == stations.size
   claim every i, row in result { row.station == stations[i] }
 
+  // A result's stakes are on the survey's ground at that station, each on its own side.
+  claim every row in result {
+    if row.outcome is :result(stakes) { @is_on_survey(row.station, stakes) }
+  }
+
+  // A result is what the section gave there, and a reason is only given if there's none.
+  claim every row in result { @is_outcome(row.station, row.outcome) }
+
   stations.map(station => Row { station, outcome: @outcome_at(station) })
 }
 
 fn Job.outcome_at(self, station: Number) -> Outcome {
+  claim if result is :result(stakes) { @is_on_survey(station, stakes) }
+  claim @is_outcome(station, result)
+
   terrain = @survey.terrain_at(station, @max_gap) catch e { return :reason(e.message) }
   @outcome_on(station, terrain)
 }
@@ -62,4 +73,46 @@ fn Job.attempt(self, station: Number, side: Side, terrain: Terrain) -> Attempt {
   }
 
   :done(staked)
+}
+
+pub spec fn Job.is_on_survey(self, station: Number, stakes: Stakes) -> Bool {
+  any terrain: Terrain {
+    @survey.has_terrain(station, @max_gap, terrain)
+      and stakes.source == terrain.source
+      and (stakes.left is none) == (@only == :right)
+      and (stakes.right is none) == (@only == :left)
+      and (if stakes.left is some(left) {
+        left.stake.offset <= 0 and is_on_ground(terrain.profile, left.stake)
+      })
+      and (if stakes.right is some(right) {
+        right.stake.offset >= 0 and is_on_ground(terrain.profile, right.stake)
+      })
+  }
+}
+
+pub spec fn Job.is_outcome(self, station: Number, outcome: Outcome) -> Bool {
+  if @survey.terrain_at(station, @max_gap) returns terrain {
+    match outcome {
+      :result(stakes) => @is_side(station, :left, terrain.profile, stakes.left)
+        and @is_side(station, :right, terrain.profile, stakes.right)
+      :reason(_) =>
+        @halts(station, :left, terrain.profile) or @halts(station, :right, terrain.profile)
+    }
+  } else {
+    outcome is :reason(_)
+  }
+}
+
+// The stake, the areas and the branch all come from one run of the section on that side.
+spec fn Job.is_side(self, station: Number, side: Side, ground: Profile, given: Staked?) -> Bool {
+  if @only is some(wanted) and wanted != side { return given is none }
+  if runner.stake_side(@section, station, side, ground) returns staked {
+    given == staked
+  } else {
+    false
+  }
+}
+
+spec fn Job.halts(self, station: Number, side: Side, ground: Profile) -> Bool {
+  (@only is none or @only == side) and runner.stake_side(@section, station, side, ground) fails Halt
 }

@@ -28,6 +28,7 @@ pub type Pen {
   pub readonly outline: List<Point>,
 }
   claim @ground.covers(@at.offset), @at.offset >= 0
+  claim is_outline(@ground, @outline), @outline[@outline.size - 1] == @at
   claim if @depth == 0 { is_on_ground(@ground, @at) }
   claim @depth == 0 or @depth == @ground.point_at(@at.offset).height - @at.height
 
@@ -44,9 +45,12 @@ pub fn Pen.at_center(take ground: Profile) -> Pen? {
   Pen { ground, at, depth: 0, outline: [at] }
 }
 
-// Goes straight up or down to a height, and starts the outline there.
+// Starts the outline at this height on the center line.
 pub fn Pen.start_at(edit self, height: Length) {
-  @move_to(Target { offset: @at.offset, height })
+  claim @at == Point { offset: 0, height } and @outline == [@at]
+
+  @at = Point { offset: 0, height }
+  @depth = @ground.point_at(0).height - height
   @outline = [@at]
 }
 
@@ -54,7 +58,7 @@ pub fn Pen.start_at(edit self, height: Length) {
 pub fn Pen.draw(edit self, gradient: Gradient, extent: Extent) {
   claim if succeeds { is_fixed_end(Ray { start: old @at, gradient }, extent, @at) }
 
-  @move_to(target(@at, gradient, extent))
+  @move_to(@point_of(target(@at, gradient, extent)))
 }
 
 // Draws a piece that ends at its first meeting with the ground, or at its limit if that's sooner.
@@ -90,23 +94,23 @@ pub fn Pen.seek(edit self, gradient: Gradient, limit: Extent?) {
     return @land(point)
   }
 
-  side = @depth.sign()
-  @move_to(end else fail Stuck.left_survey)
-  if @depth.sign() != -side { return }
+  reached = @point_of(end else fail Stuck.left_survey)
+  surface = @ground.point_at(reached.offset)
+  if (surface.height - reached.height).sign() != -@depth.sign() { return @move_to(reached) }
 
   // Rounding the end took it through ground that the exact line was just short of. If that's a
   // cliff's face, the ground at the rounded offset is far from the line, but the meeting isn't.
-  if found is some(point) and point.offset == @at.offset { return @land(point) }
+  if found is some(point) and point.offset == reached.offset { return @land(point) }
   spec clear_to = found?.offset else (@ground.right_edge() + 1)
-  proof ground_is_on_ray(@ground, ray, clear_to, @at)
-  @land(@ground.point_at(@at.offset))
+  proof ground_is_on_ray(@ground, ray, clear_to, reached)
+  @land(surface)
 }
 
 // Draws a vertical piece of a fixed size, which may pass through the ground.
 pub fn Pen.draw_plumb(edit self, way: Plumb, height: Distance) {
   claim if succeeds { climb(old @at, way, @at) == height }
 
-  @move_to(Target { offset: @at.offset, height: @at.height + way.sign * height })
+  @move_to(@point_of(Target { offset: @at.offset, height: @at.height + way.sign * height }))
 }
 
 // Draws a vertical piece that ends at the ground, or at its limit if that's sooner.
@@ -127,15 +131,14 @@ pub fn Pen.seek_plumb(edit self, way: Plumb, limit: Distance?) {
   @land(@ground.point_at(@at.offset))
 }
 
-fn Pen.move_to(edit self, end: Target) {
-  proved require end.offset >= @at.offset
-
+fn Pen.point_of(self, end: Target) -> Point {
   if not (@ground.left_edge() <= end.offset <= @ground.right_edge()) { fail Stuck.left_survey }
 
-  point = Point {
-    offset: Int(end.offset),
-    height: Length.of(end.height) else fail Stuck.out_of_range,
-  }
+  Point { offset: Int(end.offset), height: Length.of(end.height) else fail Stuck.out_of_range }
+}
+
+fn Pen.move_to(edit self, point: Point) {
+  proved require @ground.covers(point.offset), point.offset >= @at.offset
 
   if point == @at { return }
 
@@ -169,6 +172,14 @@ fn target(start: Point, gradient: Gradient, extent: Extent) -> Target {
 fn is_past(start: Point, point: Point, end: Target) -> Bool {
   if point.offset != end.offset { return point.offset > end.offset }
   (point.height - start.height).abs() > (end.height - start.height).abs()
+}
+
+// An outline starts on the center line, never turns back, and stays within the survey.
+pub spec fn is_outline(ground: Profile, outline: [Point]) -> Bool {
+  outline.size >= 1
+    and outline[0].offset == 0
+    and (every i in 1..outline.size { outline[i - 1].offset <= outline[i].offset })
+    and every corner in outline { ground.covers(corner.offset) }
 }
 
 // A piece of a fixed size ends on its line, at that size.

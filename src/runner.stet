@@ -39,6 +39,17 @@ pub fn stake_side(section: Section, station: Number, side: Side, ground: Profile
   claim if succeeds and side is :left { result.stake.offset <= 0 }
   claim if succeeds and side is :right { result.stake.offset >= 0 }
 
+  // The areas are those of an outline from the center line to the stake, over this side's ground.
+  claim if succeeds {
+    any areas.between(outward, outline) returned measured {
+      result.areas == measured
+        and faces(ground, side, outward)
+        and pen.is_outline(outward, outline)
+        and outline[outline.size - 1].offset == result.stake.offset.abs()
+        and outline[outline.size - 1].height == result.stake.height
+    }
+  }
+
   // Only a piece draws anything, and it does so over this side's ground.
   claim never uses Pen.draw except [Run.draw]
   claim never uses Pen.seek except [Run.draw]
@@ -123,11 +134,14 @@ fn Run.perform(edit self, statement: Statement) {
     is_drawn(piece, (old self).place(), @pen.ground, old @pen.at, @pen.at)
   }
 
+  // Its end is the outline's next corner, unless it has no length.
+  claim if succeeds and statement.action is :piece(_) {
+    @pen.outline == old @pen.outline or @pen.outline == old @pen.outline + [@pen.at]
+  }
+
   match statement.action {
     :assign(slot, value) => @variables[slot] = @value(value)
-    :center(height) => @pen.start_at(@length(height)) catch Stuck(_) {
-      panic("the pen only moved vertically")
-    }
+    :center(height) => @pen.start_at(@length(height))
     :choose(arms) => for arm in arms {
       if @try_arm(arm) { break }
     }

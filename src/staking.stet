@@ -16,6 +16,9 @@ pub type Outcome = result(Stakes) | reason(Text)
 pub data Stakes { source: Source, left: Staked?, right: Staked? }
 
 pub fn Stakes.areas(self) -> Areas {
+  claim result.cut == (@left?.areas.cut else 0) + (@right?.areas.cut else 0)
+  claim result.fill == (@left?.areas.fill else 0) + (@right?.areas.fill else 0)
+
   (@left?.areas else Areas {}).plus(@right?.areas else Areas {})
 }
 

@@ -60,6 +60,11 @@ fn read_survey(file: cli.File) -> Survey {
 }
 
 fn requested_stations(options: Options, ground: Survey) -> List<Number> {
+  claim if succeeds { options.asks_for_just(ground, result) }
+  claim fails
+    == (options.every is not none
+      and (options.from else ground.first_station()) > (options.to else ground.last_station()))
+
   step = options.every else {
     if options.at.is_empty() { return ground.profiles.map(known => known.station) }
     return stations.list(options.at, none)
@@ -74,6 +79,22 @@ fn requested_stations(options: Options, ground: Survey) -> List<Number> {
   }
 
   stations.list(options.at, Interval { from, to, step })
+}
+
+// The list has each station that the options ask for once, in order, and no others.
+spec fn Options.asks_for_just(self, ground: Survey, list: [Number]) -> Bool {
+  (every i in 1..list.size { list[i - 1] < list[i] })
+    and every station: Number { list.has(station) == @asks_for(ground, station) }
+}
+
+spec fn Options.asks_for(self, ground: Survey, station: Number) -> Bool {
+  if @at.has(station) { return true }
+  step = @every
+    else return @at.is_empty() and any known in ground.profiles { known.station == station }
+
+  from = @from else ground.profiles[0].station
+  to = @to else ground.profiles[ground.profiles.size - 1].station
+  station == to or from <= station < to and (station.units - from.units) % step.units == 0
 }
 
 // Returns the exit code.

@@ -92,9 +92,9 @@ fn strip(width: Int, first_depth: Int, last_depth: Int) -> Areas {
 // Formats an area in square units, with three decimal places.
 pub fn text(area: i128) -> Text {
   require area >= 0
+  claim numbers.is_rounded_text(result, area, 1_000_000_000)
 
-  thousandths = Int(numbers.divide(area, 1_000_000_000))
-  "{thousandths / 1000}.{(thousandths % 1000).zero_pad(3)}"
+  numbers.Thousandths.units(Int(numbers.divide(area, 1_000_000_000))).text()
 }
 
 // The areas are defined without triangles or strips. Cut the section into upright slices, each a

@@ -99,6 +99,21 @@ spec fn Options.asks_for(self, ground: Survey, station: Number) -> Bool {
 
 // Returns the exit code.
 fn run(options: Options) -> u8 {
+  // What's printed is one report, of the rows at the stations that were asked for.
+  claim if succeeds and result != 3 {
+    any Job.rows(job, list) returned rows {
+      job.max_gap == options.max_gap
+        and job.only == options.side
+        and options.asks_for_just(job.survey, list)
+        and io.printed()
+          == (if options.csv { report.as_csv(rows) } else { report.as_table(rows) }).bytes
+        and result == if rows.any(row => row.outcome is :reason(_)) { 1 } else { 0 }
+    }
+  }
+
+  claim if succeeds and result == 3 { io.with_stdout failed _ }
+  claim if fails { io.printed() == [] }
+
   job = Job {
     section: read_section(options.section),
     survey: read_survey(options.survey),
@@ -126,6 +141,9 @@ fn complain(exit_code: u8, message: Str) -> u8 {
 }
 
 fn main() -> u8 {
+  claim run.calls.size <= 1
+  claim never uses Stdout except [run, cli.read, cli.report]  // The last two print the help.
+
   options = cli.read<Options>("stakeout", reject_repeats: true) catch e { return cli.report(e) }
   run(options) catch BadInput(e) { complain(2, e.message) }
 }

@@ -54,15 +54,34 @@ pub spec fn on_line(from: Int, first: Int, to: Int, last: Int, at: Int) -> Int {
 
 // Formats a count of millionths with three decimal places.
 pub fn rounded_text(millionths: Int) -> Text {
+  claim is_rounded_text(result, millionths, 1000)
+
   Thousandths.units(Int(divide(millionths, 1000))).text()
 }
 
-type Thousandths = Decimal(3)
+pub type Thousandths = Decimal(3)
 
 // Formats a number with three decimal places, or all six if it needs more, so that two different
 // stations never look the same.
 pub fn exact_text(number: Number) -> Text {
+  claim is_exact_text(result, number)
+
   if number.units % 1000 == 0 { rounded_text(number.units) } else { number.text() }
+}
+
+// The text has three decimal places, and is as near to the amount as that allows.
+pub spec fn is_rounded_text(text: [u8], amount: Int, per_thousandth: Int) -> Bool {
+  opaque
+  any thousandths: Int {
+    text == fixed_point_text(thousandths, 3)
+      and -per_thousandth <= 2 * (thousandths * per_thousandth - amount) <= per_thousandth
+  }
+}
+
+pub spec fn is_exact_text(text: [u8], number: Number) -> Bool {
+  opaque
+  text == fixed_point_text(number.units, 6)
+    or number.units % 1000 == 0 and text == fixed_point_text(number.units / 1000, 3)
 }
 
 expect interpolate(0, 10, 4, 20, 1) == 13

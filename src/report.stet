@@ -7,45 +7,60 @@ import ./runner { Staked }
 import ./staking { Row, Stakes }
 
 pub fn as_table(rows: [Row]) -> Text {
-  var lines: List<List<Text>> = [
-    [
-      "station", "ground", "L offset", "L height", "R offset", "R height", "cut", "fill",
-      "branch or reason",
-    ],
-  ]
-  for row in rows {
-    note = match row.outcome {
-      :result(stakes) => branches(stakes)
-      :reason(reason) => "NO STAKES: {reason}"
-    }
-
-    lines.push(measurements(row, missing: "-") + [note])
+  claim any unicode.format_table(lines, _) returned text {
+    result == text and lines == [table_headings] + rows.map(row => table_cells(row))
   }
 
+  lines = [table_headings] + rows.map(row => table_cells(row))
   unicode.format_table(lines, [:right, :left, :right, :right, :right, :right, :right, :right])
 }
 
 pub fn as_csv(rows: [Row]) -> Text {
+  claim result == csv_line(csv_headings) + rows.flat_map(row => csv_line(csv_cells(row)))
+
   var writer = csv.Writer.for_programs(',', line_ending: :lf)
-  for heading in csv_headings.words() { writer.write_cell(heading) }
-  writer.end_row()
-
-  for row in rows {
-    notes: List<Text> = match row.outcome {
-      :result(stakes) => [branch(stakes.left), branch(stakes.right), ""]
-      :reason(reason) => ["", "", reason]
-    }
-
-    writer.write_row(measurements(row, missing: "") + notes)
-  }
-
+  writer.write_row(csv_headings)
+  for row in rows { writer.write_row(csv_cells(row)) }
   writer.take_text()
 }
 
-const csv_headings = """
-  station ground left_offset left_height right_offset right_height cut_area fill_area
-  left_branch right_branch reason
-  """
+const table_headings: List<Text> = [
+  "station", "ground", "L offset", "L height", "R offset", "R height", "cut", "fill",
+  "branch or reason",
+]
+
+const csv_headings: List<Text> = [
+  "station", "ground", "left_offset", "left_height", "right_offset", "right_height", "cut_area",
+  "fill_area", "left_branch", "right_branch", "reason",
+]
+
+fn table_cells(row: Row) -> List<Text> {
+  claim result.size == 9 and shows_measurements(result, row, "-")
+  claim if row.outcome is :reason(reason) { result[8] == "NO STAKES: {reason}" }
+
+  note = match row.outcome {
+    :result(stakes) => branches(stakes)
+    :reason(reason) => "NO STAKES: {reason}"
+  }
+
+  measurements(row, missing: "-") + [note]
+}
+
+fn csv_cells(row: Row) -> List<Text> {
+  claim result.size == 11 and shows_measurements(result, row, "")
+  claim match row.outcome {
+    :result(stakes) =>
+      result[8] == branch(stakes.left) and result[9] == branch(stakes.right) and result[10] == ""
+    :reason(reason) => result[8] == "" and result[9] == "" and result[10] == reason
+  }
+
+  notes: List<Text> = match row.outcome {
+    :result(stakes) => [branch(stakes.left), branch(stakes.right), ""]
+    :reason(reason) => ["", "", reason]
+  }
+
+  measurements(row, missing: "") + notes
+}
 
 // Returns the eight cells that both formats start with.
 fn measurements(row: Row, missing: Str) -> List<Text> {
@@ -77,4 +92,32 @@ fn branches(stakes: Stakes) -> Text {
   if stakes.left is not none { parts.push("left: {branch(stakes.left)}") }
   if stakes.right is not none { parts.push("right: {branch(stakes.right)}") }
   parts.join(" | ")
+}
+
+spec fn csv_line(cells: [Text]) -> [u8] { csv.format_row(cells, cells.size, ',') + ['\n'] }
+
+// Each of the row's numbers is in its own column, and a row with a reason shows only its station.
+spec fn shows_measurements(cells: [Text], row: Row, missing: Str) -> Bool {
+  cells.size >= 8 and numbers.is_exact_text(cells[0], row.station) and match row.outcome {
+    :result(stakes) => cells[1] == stakes.source.name
+      and shows_stake(cells[2], cells[3], stakes.left, missing)
+      and shows_stake(cells[4], cells[5], stakes.right, missing)
+      and numbers.is_rounded_text(
+        cells[6],
+        (stakes.left?.areas.cut else 0) + (stakes.right?.areas.cut else 0),
+        1_000_000_000,
+      )
+      and numbers.is_rounded_text(
+        cells[7],
+        (stakes.left?.areas.fill else 0) + (stakes.right?.areas.fill else 0),
+        1_000_000_000,
+      )
+    :reason(_) => every i in 1..8 { cells[i] == missing }
+  }
+}
+
+spec fn shows_stake(offset: Str, height: Str, side: Staked?, missing: Str) -> Bool {
+  staked = side else return offset == missing and height == missing
+  numbers.is_rounded_text(offset, staked.stake.offset, 1000)
+    and numbers.is_rounded_text(height, staked.stake.height, 1000)
 }

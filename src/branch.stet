@@ -7,6 +7,8 @@ data Entry { label: Text, times: Size }
 pub fn Branch.new() -> Branch { Branch { entries: [] } }
 
 pub fn Branch.enter(edit self, label: Str) {
+  claim @labels() == (old self).labels() + [label.bytes]
+
   if edit @entries.last() is some(last) and last.label == label {
     last.times += 1
   } else {
@@ -21,4 +23,10 @@ pub fn Branch.text(self) -> Text {
   @entries
     .map(entry => if entry.times == 1 { copy entry.label } else { "{entry.label} x{entry.times}" })
     .join("; ")
+}
+
+// The labels that were entered, with each repeat written out.
+pub spec fn Branch.labels(self) -> [[u8]] {
+  opaque
+  @entries.flat_map(entry => range_list(0, entry.times).map(_ => entry.label.bytes))
 }

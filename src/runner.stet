@@ -90,12 +90,14 @@ fn halt(line: Int, reason: Str) -> Halt { Halt { reason: "line {line}: {reason}"
 fn Run.block(edit self, statements: [Statement]) {
   max_depth 500
   claim @steps >= old @steps
+  claim (old @branch).labels().is_prefix_of(@branch.labels())
   claim before Run.draw(run, _) {
     run.station == old @station and run.pen.ground == old @pen.ground
   }
 
   for statement in statements {
     invariant @steps >= old @steps
+    invariant (old @branch).labels().is_prefix_of(@branch.labels())
 
     @take_step(statement.line)
     @perform(statement) catch e {
@@ -119,6 +121,19 @@ fn Run.take_step(edit self, line: Int) {
 
 // Runs the arm if its condition holds, and returns whether it did.
 fn Run.try_arm(edit self, arm: Arm) -> Bool {
+  claim @steps >= old @steps
+  claim (old @branch).labels().is_prefix_of(@branch.labels())
+  claim if succeeds {
+    result == (arm.condition is not some(condition) or (old self).place().holds(condition))
+  }
+
+  // The branch names the arm if it ran, ahead of any inside it. An arm that didn't leaves no trace.
+  claim if succeeds and result {
+    ((old @branch).labels() + [arm.label.bytes]).is_prefix_of(@branch.labels())
+  }
+
+  claim if succeeds and not result { identical(self, old self) }
+
   if arm.condition is some(condition) and not @place().holds(condition) { return false }
 
   @branch.enter(arm.label)
@@ -128,6 +143,7 @@ fn Run.try_arm(edit self, arm: Arm) -> Bool {
 
 fn Run.perform(edit self, statement: Statement) {
   claim @steps >= old @steps
+  claim (old @branch).labels().is_prefix_of(@branch.labels())
 
   // A piece is drawn as it was written, from where the last one ended.
   claim if succeeds and statement.action is :piece(piece) {
@@ -143,9 +159,14 @@ fn Run.perform(edit self, statement: Statement) {
     :assign(slot, value) => @variables[slot] = @value(value)
     :center(height) => @pen.start_at(@length(height))
     :choose(arms) => for arm in arms {
+      invariant @steps >= old @steps
+      invariant (old @branch).labels().is_prefix_of(@branch.labels())
+
       if @try_arm(arm) { break }
     }
     :repeat(arm) => while @try_arm(arm) {
+      invariant @steps >= old @steps
+      invariant (old @branch).labels().is_prefix_of(@branch.labels())
       decreases max(max_steps - @steps, 0)
 
       @take_step(statement.line)
@@ -195,6 +216,8 @@ fn Run.draw(edit self, piece: Piece) {
   claim if succeeds {
     is_drawn(piece, (old self).place(), @pen.ground, old @pen.at, @pen.at)
   }
+
+  claim @pen.outline == old @pen.outline or @pen.outline == old @pen.outline + [@pen.at]
 
   size = piece.size.map(formula => @distance(formula))
   if piece.slant is none and piece.heading is not :out {

@@ -4,6 +4,9 @@ import ./numbers
 
 part proofs/areas
 
+// No two offsets or heights are further apart than this.
+const max_span = 2 * numbers.max_length
+
 // In square millionths.
 pub data Areas { cut: i128 = 0, fill: i128 = 0 }
 
@@ -11,14 +14,17 @@ pub fn Areas.plus(self, other: Areas) -> Areas {
   Areas { cut: @cut + other.cut, fill: @fill + other.fill }
 }
 
-// The outline is within the survey, and each of its points is to the right of the last or plumb
-// with it.
 pub fn between(ground: Profile, outline: [Point]) -> Areas {
+  proved require every corner in outline { ground.covers(corner.offset) }
+  proved require every i in 1..outline.size { outline[i - 1].offset <= outline[i].offset }
+  claim never panics
   claim result.cut >= 0 and result.fill >= 0
   claim are_between(ground, outline, result)
 
   var total = Areas {}
   for i in 1..outline.size {
+    invariant outline.is_empty()
+      or max(total.cut, total.fill) <= max_span * (outline[i - 1].offset - outline[0].offset)
     invariant is_area(ground, outline, i, 1, total.cut)
     invariant is_area(ground, outline, i, -1, total.fill)
 
@@ -34,6 +40,8 @@ pub fn between(ground: Profile, outline: [Point]) -> Areas {
 fn along_piece(ground: Profile, start: Point, end: Point) -> Areas {
   require start.offset < end.offset, ground.covers(start.offset), ground.covers(end.offset)
   claim result.cut >= 0 and result.fill >= 0
+  claim never panics
+  claim max(result.cut, result.fill) <= max_span * (end.offset - start.offset)
   claim Span { ground, start, end, sign: 1 }.has_area_to(end.offset, result.cut)
   claim Span { ground, start, end, sign: -1 }.has_area_to(end.offset, result.fill)
 
@@ -45,6 +53,7 @@ fn along_piece(ground: Profile, start: Point, end: Point) -> Areas {
     invariant start.offset <= from < end.offset
     invariant segment < ground.points.size
       and ground.points[segment - 1].offset <= from <= ground.points[segment].offset
+    invariant max(total.cut, total.fill) <= max_span * (from - start.offset)
     invariant from_depth == cutting.depth(from)
     invariant cutting.has_area_to(from, total.cut), filling.has_area_to(from, total.fill)
 
@@ -67,6 +76,9 @@ fn along_piece(ground: Profile, start: Point, end: Point) -> Areas {
 // A strip's depth below the ground changes evenly across it, and is negative in fill.
 fn strip(width: Int, first_depth: Int, last_depth: Int) -> Areas {
   require width >= 0
+  proved require width <= max_span, first_depth.abs() <= max_span, last_depth.abs() <= max_span
+  claim never panics
+  claim result.cut <= max_span * width and result.fill <= max_span * width
   claim result.cut >= 0 and result.fill >= 0
   claim -2 <= 2 * (result.cut - result.fill) - width * (first_depth + last_depth) <= 2
   claim is_strip_area(width, first_depth, last_depth, result.cut)
@@ -86,6 +98,9 @@ fn strip(width: Int, first_depth: Int, last_depth: Int) -> Areas {
   divisor = 2 * (deep - shallow)
   cut = numbers.divide(deep * deep * width, divisor)
   fill = numbers.divide(shallow * shallow * width, divisor)
+  proof triangle_is_small(deep, deep - shallow, width, cut)
+  proof triangle_is_small(-shallow, deep - shallow, width, fill)
+  proof triangles_differ(deep, shallow, width, cut, fill)
   Areas { cut, fill }
 }
 

@@ -14,6 +14,7 @@ pub data Ray { start: Point, gradient: Gradient }
 // Returns none if the ray leaves the survey without meeting the ground. A touch is a meeting.
 pub fn first_meeting(ground: Profile, ray: Ray) -> Point? {
   require ground.covers(ray.start.offset)
+  claim never panics
 
   // The meeting is real, and nothing comes before it.
   claim if result is some(point) {

@@ -20,15 +20,16 @@ pub fn divide(dividend: i128, divisor: i128) -> i128 {
 // Returns the value at `at` on the straight line from `first` at `from` to `last` at `to`.
 pub fn interpolate(from: Int, first: Int, to: Int, last: Int, at: Int) -> Int {
   require from < to, from <= at <= to
+  claim never panics
   claim min(first, last) <= result <= max(first, last)
   claim from - to
     <= 2 * ((result - first) * (to - from) - (last - first) * (at - from))
     <= to - from
   claim result == on_line(from, first, to, last, at)
 
-  change = (i128(last) - first).mul_div(i128(at) - from, i128(to) - from, :half_up)
-    else panic("a share of a difference fits")
-  Int(first + change)
+  difference = (i128(last) - first).abs()
+  change = difference.mul_div(i128(at) - from, i128(to) - from, :half_up) else never
+  Int(if last >= first { first + change } else { first - change })
 }
 
 // The whole number nearest to that line. A tie goes toward `last`.

@@ -56,6 +56,8 @@ pub fn Pen.start_at(edit self, height: Length) {
 
 // Draws a piece of a fixed size, which may pass through the ground.
 pub fn Pen.draw(edit self, gradient: Gradient, extent: Extent) {
+  proved require can_reach(gradient, extent)
+  claim never panics
   claim if succeeds { is_fixed_end(Ray { start: old @at, gradient }, extent, @at) }
 
   @move_to(@point_of(target(@at, gradient, extent)))
@@ -63,6 +65,8 @@ pub fn Pen.draw(edit self, gradient: Gradient, extent: Extent) {
 
 // Draws a piece that ends at its first meeting with the ground, or at its limit if that's sooner.
 pub fn Pen.seek(edit self, gradient: Gradient, limit: Extent?) {
+  proved require if limit is some(extent) { can_reach(gradient, extent) }
+  claim never panics
   claim @ground == old @ground
 
   // It never goes past a meeting, and it gives up only if there's none in the whole survey.
@@ -108,6 +112,7 @@ pub fn Pen.seek(edit self, gradient: Gradient, limit: Extent?) {
 
 // Draws a vertical piece of a fixed size, which may pass through the ground.
 pub fn Pen.draw_plumb(edit self, way: Plumb, height: Distance) {
+  claim never panics
   claim if succeeds { climb(old @at, way, @at) == height }
 
   @move_to(@point_of(Target { offset: @at.offset, height: @at.height + way.sign * height }))
@@ -115,6 +120,7 @@ pub fn Pen.draw_plumb(edit self, way: Plumb, height: Distance) {
 
 // Draws a vertical piece that ends at the ground, or at its limit if that's sooner.
 pub fn Pen.seek_plumb(edit self, way: Plumb, limit: Distance?) {
+  claim never panics
   claim (old @depth) * @depth >= 0  // It never passes through the ground.
   claim if succeeds and limit is none { @depth == 0 }
   claim if succeeds { is_plumb_seeking_end(@ground, old @at, way, limit, @at) }
@@ -156,6 +162,10 @@ fn Pen.land(edit self, point: Point) {
 }
 
 fn target(start: Point, gradient: Gradient, extent: Extent) -> Target {
+  proved require can_reach(gradient, extent)
+  claim never panics
+  claim result.height.abs() <= 2 * numbers.max_length * numbers.max_length
+
   match extent {
     :width(width) => Target {
       offset: start.offset + width,
@@ -172,6 +182,11 @@ fn target(start: Point, gradient: Gradient, extent: Extent) -> Target {
 fn is_past(start: Point, point: Point, end: Target) -> Bool {
   if point.offset != end.offset { return point.offset > end.offset }
   (point.height - start.height).abs() > (end.height - start.height).abs()
+}
+
+// A level line never climbs to a height.
+pub spec fn can_reach(gradient: Gradient, extent: Extent) -> Bool {
+  extent is :width(_) or gradient.rise != 0
 }
 
 // An outline starts on the center line, never turns back, and stays within the survey.

@@ -23,6 +23,8 @@ pub fn Survey.last_station(self) -> Number { @profiles[@profiles.size - 1].stati
 
 // Two profiles that are more than `max_gap` apart aren't blended.
 pub fn Survey.terrain_at(self, station: Number, max_gap: Number?) -> Terrain {
+  claim never panics
+
   // A surveyed profile is used as it is.
   claim every known in @profiles {
     if known.station == station { succeeds and result.profile == known.profile }
@@ -120,6 +122,7 @@ pub spec fn is_within(inner: Profile, outer: Profile) -> Bool {
 // At each offset that both profiles cover, the ground runs straight from one to the other.
 fn blend(before: Surveyed, after: Surveyed, station: Number) -> Profile {
   require before.station < station < after.station
+  claim never panics
   claim if succeeds {
     is_within(result, before.profile) and is_within(result, after.profile)
   }
@@ -144,6 +147,7 @@ fn blend(before: Surveyed, after: Surveyed, station: Number) -> Profile {
 
   prove if left <= right { offsets.has(left) and offsets.has(right) }
   prove if left <= right { offsets[0] == left and offsets[offsets.size - 1] == right }
+  prove every i in 1..offsets.size { offsets[i - 1] < offsets[i] }
   if offsets.size < 2 { fail NoGround.no_overlap }
 
   blended = Profile {

@@ -209,3 +209,22 @@ spec fn is_strip_area(width: Int, first: Int, last: Int, area: Int) -> Bool {
     <= 2 * (last - first) * area - width * (positive_square(last) - positive_square(first))
     <= change
 }
+
+proof fn triangle_is_small(depth: Int, change: Int, width: Int, area: Int) {
+  require 0 < depth <= max_span, depth < change, width >= 0
+  require 2 * (area * 2 * change - depth * depth * width) <= 2 * change
+  claim area <= max_span * width
+
+  mul_monotonic(depth, max_span, width)
+  mul_monotonic(depth, change, depth * width)
+  mul_monotonic(depth * width, max_span * width, change)
+}
+
+proof fn triangles_differ(deep: Int, shallow: Int, width: Int, cut: Int, fill: Int) {
+  require shallow < 0 < deep
+  require shallow - deep <= cut * 2 * (deep - shallow) - deep * deep * width <= deep - shallow
+  require shallow - deep
+    <= fill * 2 * (deep - shallow) - shallow * shallow * width
+    <= deep - shallow
+  claim -2 <= 2 * (cut - fill) - width * (deep + shallow) <= 2
+}

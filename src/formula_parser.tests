@@ -32,6 +32,7 @@ test "arithmetic has the usual precedence, and is exact to six places" {
   expect value("1 + 2 * 3 - 4 - -1") == 4
   expect value("(1 + 2) * wide / 3 / +2") == 1.75
   expect value("0.1 + 0.2") == 0.3
+  expect value("0.000001 * 0.5") == 0.000001 and value("0.000001 * -0.4") == 0
   expect value("2 / -3") == -0.666667
   expect value("min(4, wide, 9) + max(-1, -2)") == 2.5
 }

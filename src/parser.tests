@@ -43,7 +43,8 @@ test "a name is declared once, before it's used" {
   expect mistake_in_body("let a = a") == "2:9: no number is named `a` here"
   expect mistake_in_body("let a = 1; let a = 2") == "2:16: `a` is already in use"
   expect mistake_in_body("set a = 1") == "2:5: expected a name that `let` gave, but found `a`"
-  word = each("depth", "lane", "up", "cut", "along")
+  expect mistake_in_body("let 1 = 1") == "2:5: expected a name, but found `1`"
+  word = each("depth", "lane", "up", "cut", "along", "left")
   expect mistake_in_body("let {word} = 1") == "2:5: `{word}` is a reserved word"
 }
 

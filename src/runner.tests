@@ -47,6 +47,18 @@ test "formulas see the pen, and variables change" {
   ) == "4.000 100.000 cut 0.000 fill 8.000"
 }
 
+test "formulas see stations and heights below zero, and a distance that's never negative" {
+  source = """
+    center height -3
+    lane out 1
+    lane out distance - station - height - ground
+    wall down until ground
+    """
+  below_sea = profile([(-50, -5), (50, -5)])
+  expect outcome(source, below_sea, :left, -20) == "-30.000 -5.000 cut 0.000 fill 60.000"
+  expect outcome(source, below_sea, :right, -20) == "30.000 -5.000 cut 0.000 fill 60.000"
+}
+
 test "a side that doesn't reach the ground has a reason and no stake" {
   expect outcome("center height 102\nslope down at 1%", flat(), :left)
     == "line 2: the slope leaves the survey at offset -40.000 before it meets the ground"
@@ -94,6 +106,7 @@ test "only the first arm that holds is run, and it's named by its condition" {
   expect taken == ["depth>5", "(depth > 1 and cut)", "cut", "not cut"]
   expect branch_of(`center height 100; if depth > 0 {} else {}`, flat()) == "not (depth > 0)"
   expect branch_of(`center height 100; if -depth == 0 {}`, flat()) == "(-depth == 0)"
+  expect branch_of(`center height 100; if +depth == 0 {}`, flat()) == "(+depth == 0)"
   expect branch_of(`center height 100; if cut { lane out 1 }`, flat()) == "none"
 }
 
@@ -129,6 +142,13 @@ test "a shelf can be what meets the ground" {
 
 test "an endless loop gives a reason" {
   expect from_above(each(`while fill {}`, `while fill { while fill { lane out 0 } }`))
+    == "line 1: the section hasn't ended after 10,000 steps"
+}
+
+test "a side may take 10,000 steps, and no more" {
+  expect outcome("center height 100" + "; lane out 0".repeat(9_999), flat())
+    == "0.000 100.000 cut 0.000 fill 0.000"
+  expect outcome("center height 100" + "; lane out 0".repeat(10_000), flat())
     == "line 1: the section hasn't ended after 10,000 steps"
 }
 
@@ -219,4 +239,104 @@ test "a damaged section is refused or run, without a panic" (
   at = Int(position) % example.size
   damaged = concat([example[..at], inserted, example[min(at + removed % 8, example.size)..]])
   _ = outcome(damaged.utf8_lossy(), hillside()) catch _ { "refused" }
+}
+
+// The rest of this file checks generated statements against a model. They run on level ground, so
+// the stake's offset is the sum of the lanes that were drawn.
+
+type Small = Int where 0 <= it <= 2
+type Label = a | b
+type Steps = List<Step> where it.size <= 4
+
+type Step =
+  | lane(Small)
+  | add_to_width(Small)
+  | call(Small, Small)
+  | choose(Label, Steps, Steps)
+  | repeat(Label, Small, Steps)
+  | only(Side, Steps)
+
+// Deeper blocks are left empty, which keeps a run within the limit on steps.
+const max_nesting = 3
+
+// The path is a letter, and then a digit for each block around these steps. It keeps names apart.
+fn source_of(steps: [Step], path: Str) -> Text {
+  var text = ""
+  if path.size > max_nesting { return text }
+
+  for i, step in steps {
+    name = "{path}{i}"
+    text.add(match step {
+      :lane(extra) => "let {name} = width + {extra}\nlane out {name}\n"
+      :add_to_width(extra) => "set width = width + {extra}\n"
+      :call(first, second) => "lanes({first}, {second})\n"
+      :choose(label, near, far) => """
+        if distance < 3 as {label.name} \{ {source_of(near, name)} }
+        else if distance < 9 as middle \{ {source_of(far, name)} }
+        else as far \{ lane out 1 }
+
+        """
+      :repeat(label, times, body) => """
+        let {name} = 0
+        while {name} < {times} as {label.name} \{ set {name} = {name} + 1; {source_of(body, name)} }
+
+        """
+      :only(side, body) => "{side.name} \{ {source_of(body, name)} }\n"
+    })
+  }
+
+  text
+}
+
+data Model { side: Side, distance: Int = 0, width: Int = 1, labels: List<Text> = [] }
+
+fn Model.follow(edit self, steps: [Step], nesting: Int = 0) {
+  if nesting >= max_nesting { return }
+
+  for step in steps {
+    match step {
+      :lane(extra) => @distance += @width + extra
+      :add_to_width(extra) => @width += extra
+      :call(first, second) => @distance += 3 * first + second
+      :choose(label, near, _) if @distance < 3 => @enter(label.name, near, nesting)
+      :choose(_, _, far) if @distance < 9 => @enter("middle", far, nesting)
+      :choose(_, _, _) => {
+        @labels.push("far")
+        @distance += 1
+      }
+      :repeat(label, times, body) => for _ in 0..times { @enter(label.name, body, nesting) }
+      :only(side, body) => if side == @side { @follow(body, nesting + 1) }
+    }
+  }
+}
+
+fn Model.enter(edit self, label: Str, body: [Step], nesting: Int) {
+  @labels.push(label)
+  @follow(body, nesting + 1)
+}
+
+fn Model.branch(self) -> Text {
+  if @labels.is_empty() { return "none" }
+  @labels
+    .chunks_by(label => copy label)
+    .map(same => if same.size == 1 { copy same[0] } else { "{same[0]} x{same.size}" })
+    .join("; ")
+}
+
+test "the stake and the branch match a model of the statements" (first: Steps, second: Steps) {
+  source = """
+    let width = 1
+    part lanes(wide, narrow) \{ lane out 3 * wide; lane out narrow }
+    center height 0
+    {source_of(first, "x")}
+    {source_of(second, "y")}
+    """
+  side: Side = each(:left, :right)
+  var model = Model { side }
+  model.follow(first)
+  model.follow(second)
+
+  staked = stake_side(parser.parse(source), 0, side, profile([(-1_000_000, 0), (1_000_000, 0)]))
+  expect staked.stake.offset == model.distance * 1_000_000 * (if side is :left { -1 } else { 1 })
+  expect staked.branch.text() == model.branch()
 }

@@ -87,12 +87,128 @@ test "the README's example" with scenarios {
   })
 }
 
+test "the table puts each branch with its own side" with scenarios {
+  with_tool(() => {
+    at_80 = "hill hill.csv --at 80"
+    expect run_command(at_80).stdout.ends_with("0.000  left: cut | right: cut; bench x2\n")
+    expect run_command("{at_80} --side left").stdout.ends_with("0.000  left: cut\n")
+    expect run_command("{at_80} --side right").stdout.ends_with("0.000  right: cut; bench x2\n")
+  })
+}
+
+// These are in tens, and reach past both ends of the flat survey.
+type Ten = Int where -2 <= it <= 12
+type Tens = List<Ten> where it.size <= 4
+
+data Every { step: Stride, from: Ten?, to: Ten? }
+type Stride = Int where 1 <= it <= 5
+
+fn options_text(singles: Tens, interval: Every?) -> Text {
+  var text = singles.map(station => " --at {10 * station}").join("")
+  range = interval else return text
+  text.add(" --every {10 * range.step}")
+  if range.from is some(from) { text.add(" --from {10 * from}") }
+  if range.to is some(to) { text.add(" --to {10 * to}") }
+  text
+}
+
+// Returns none if the interval runs backward.
+fn wanted_stations(singles: Tens, interval: Every?) -> List<Int>? {
+  var wanted = Set.of(singles.map(station => Int(station)))
+  if interval is some(range) {
+    to = range.to else 10
+    var next: Int = range.from else 0
+    if next > to { return none }
+
+    while next < to {
+      wanted.add(next)
+      next += range.step
+    }
+
+    wanted.add(to)
+  }
+
+  if wanted.is_empty() { [0, 100] } else { wanted.keys().sorted().map(station => 10 * station) }
+}
+
+// Works out `plain_section` by hand, and returns the words of its line in the table.
+fn wanted_line(station: Int) -> Text {
+  if station < 0 {
+    return "{station}.000 - - - - - - - NO STAKES: before the first surveyed profile"
+  }
+
+  if station > 100 {
+    return "{station}.000 - - - - - - - NO STAKES: after the last surveyed profile"
+  }
+
+  is_cut = station > 50
+  depth = F64((station - 50).abs()) / 25.0
+  lane = 3.0 + F64(station) / 50.0
+  batter = if is_cut { depth } else { 2.0 * depth }
+  offset = (lane + batter).to_fixed(3)
+  area = (depth * (2.0 * lane + batter)).to_fixed(3)
+  ground = if station is 0 | 100 { "surveyed" } else { "interpolated" }
+  ending = if is_cut {
+    "{area} 0.000 left: cut | right: cut"
+  } else {
+    "0.000 {area} left: fill | right: fill"
+  }
+
+  "{station}.000 {ground} -{offset} 0.000 {offset} 0.000 {ending}"
+}
+
+test "the table has just the right line for each location" (singles: Tens, interval: Every?)
+    with scenarios {
+  with_tool(() => {
+    ran = run_command("plain flat{options_text(singles, interval)}")
+    wanted = wanted_stations(singles, interval) else {
+      expect ran.exit_code == 2 and ran.stdout == ""
+      return
+    }
+
+    expect ran.stdout.lines()[1..].map(line => line.words().list().join(" "))
+      == wanted.map(station => wanted_line(station))
+    expect ran.exit_code == if wanted.all(station => 0 <= station <= 100) { 0 } else { 1 }
+  })
+}
+
+test "a reason with a comma stays in its own cell" with scenarios {
+  with_tool(() => {
+    scenarios.write_file("bridge", `center height 0; refuse "too deep, so bridge it"`)
+    expect csv_rows("bridge flat --at 0")
+      == [`0.000,,,,,,,,,,"both sides: line 1: too deep, so bridge it"`]
+  })
+}
+
+test "a gap of 0 forbids blending, and keeps the surveyed stations" with scenarios {
+  with_tool(() => {
+    expect csv_rows("plain flat --at 0 --at 0.000001 --max-gap 0") == [
+      "0.000,surveyed,-7.000,0.000,7.000,0.000,0.000,20.000,fill,fill,",
+      "0.000001,,,,,,,,,,the profiles before and after are further apart than --max-gap",
+    ]
+  })
+}
+
+test "a survey's other columns needn't be UTF-8" with scenarios {
+  with_tool(() => {
+    scenarios.write_file("latin", concat([
+      "station,offset,height,note\n0,-20,0,",
+      [0xe9],
+      "\n0,20,0,\n",
+    ]))
+    expect csv_rows("plain latin") == csv_rows("plain flat --at 0")
+  })
+}
+
 test "bad input prints no rows, and exits with 2" with scenarios {
   with_tool(() => {
     scenarios.write_file("typo", "\u{feff}center height 0\r\nlane out wdith\r\n")
     expect run_command("typo flat") == refusal("typo:2:10: no number is named `wdith` here")
     expect run_command("plain plain")
       == refusal(`plain: the first line has to name a column "station"`)
+    expect run_command("lost flat") == refusal("lost: no such file or folder")
+    expect run_command("plain flat --every 5 --every 6")
+      == refusal("--every was given twice (see --help)")
     expect run_command("plain lost") == refusal("lost: no such file or folder")
     expect run_command("plain flat --to 5") == refusal("--from and --to need --every (see --help)")
     expect run_command("plain flat --every 0")

@@ -42,6 +42,11 @@ test "a reason names each side that has no stake, and doesn't stop the other loc
   ]
 }
 
+test "a reason on the right alone names that side" {
+  lopsided = Job { ..job(), section: parser.parse(`center height 0; right { refuse "no" }`) }
+  expect reason(lopsided.outcome_at(0)) == "right: line 1: no"
+}
+
 test "a reason that both sides share is given once" {
   refusing = Job { ..job(), section: parser.parse(`center height 0; refuse "no"`) }
   expect reason(refusing.outcome_at(0)) == "both sides: line 1: no"

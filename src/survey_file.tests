@@ -21,6 +21,50 @@ test "a spreadsheet's export is read" {
     == [Surveyed { station: 0, profile: profile([(-5, 1.234568), (5, 2)]) }]
 }
 
+test "a station keeps digits that a float would lose" {
+  expect read("{header}123456789012.000001,0,0\n123456789012.000001,1,0\n").first_station()
+    == 123456789012.000001
+}
+
+test "a long profile keeps every point, however close they are" {
+  rows = List.filled_by(500, i => "0,{Number.units(499 - i).text()},{i % 2}\n").join("")
+  expect read(header + rows).profiles[0].profile.points
+    == List.filled_by(500, i => Point { offset: i, height: (499 - i) % 2 * 1_000_000 })
+}
+
+type Small = Int where -2 <= it <= 2
+
+// The height follows from the place, so a repeated row is never a conflict.
+fn height_at(station: Int, offset: Int) -> Int { 10 * station + offset }
+
+test "each point goes to its own station, whatever the order" (places: List<(Small, Small)>) {
+  var text = copy header, expected = List<Surveyed>()
+  for (station, offset) in places {
+    text.add("{station},{offset},{height_at(station, offset)}\n")
+  }
+
+  for station in -2..=2 {
+    if not places.any(place => place.0 == station) { continue }
+
+    text.add("{station},9,0\n")  // A profile needs a second point.
+    var points = List<(Number, Number)>()
+    for offset in -2..=2 {
+      if places.any(place => place.0 == station and place.1 == offset) {
+        points.push((Number(offset), Number(height_at(station, offset))))
+      }
+    }
+
+    points.push((9, 0))
+    expected.push(Surveyed { station: Number(station), profile: profile(points) })
+  }
+
+  if places.is_empty() {
+    expect problem(text) == "there are no ground points"
+  } else {
+    expect read(text).profiles == expected
+  }
+}
+
 test "a mistake is reported with its line" {
   expect problem("") == `the first line has to name a column "station"`
   expect problem("station,offset,z\n") == `the first line has to name a column "height"`

@@ -43,3 +43,11 @@ awk -F, '
   }
   END { if (!failed && NR != 20002) wrong("count of rows") }
 ' rows.csv
+
+# A crew mustn't take a part of the list for all of it.
+if [ -w /dev/full ]; then
+  code=0
+  "$PROGRAM" road.section ground.csv > /dev/full 2> errors || code=$?
+  [ "$code" = 3 ] || { echo "expected exit code 3 for lost output, but got $code"; exit 1; }
+  grep -q "the output is incomplete" errors || { cat errors; exit 1; }
+fi

@@ -1,3 +1,4 @@
+import ./ground { Point }
 import ./helpers { point }
 import ./parser
 import ./survey_file
@@ -56,6 +57,30 @@ test "the good side can be asked for alone" {
   :result(stakes) = Job { ..job(), only: :right }.outcome_at(20) else panic("the right is good")
   expect stakes.left is none and stakes.right?.stake == point(9, 0)
   expect areas.text(stakes.areas().fill) == "18.000"
+}
+
+// Returns the right stake over a peak at this offset, which is 9 high at station 0 and 10 at 3.
+fn stake_by_peak(source: Str, peak: Int, station: Number) -> Point? {
+  var rows = "station,offset,height\n"
+  for (at, top) in [(0, 9), (3, 10)] {
+    rows.add("{at},0,0\n{at},{peak},{top}\n{at},9,0\n{at},60,0\n")
+  }
+
+  by_peak = Job { section: parser.parse(source), survey: survey_file.read(rows), only: :right }
+  :result(stakes) = by_peak.outcome_at(station) else return none
+  stakes.right?.stake
+}
+
+test "a touch counts after another piece, and on blended ground" {
+  expect stake_by_peak("center height 10; lane out 1; slope down at 2h:1v", 3, 0) == point(3, 9)
+  expect stake_by_peak("center height 10; slope down at 4h:1v", 2, 1.5) == point(2, 9.5)
+}
+
+// NOTES.md has an open question about this. Both slopes would touch the peak if thirds were exact.
+test "a touch is judged after the start and the blended ground are rounded" {
+  rounded_start = "center height 10; lane out 1 at 3h:-1v; slope down at 3h:1v"
+  expect stake_by_peak(rounded_start, 3, 0) == point(30.000001, 0)
+  expect stake_by_peak("center height 10; slope down at 3h:1v", 2, 1) == point(30, 0)
 }
 
 // The rest of this file checks whole locations against a model that shares no code with the

@@ -27,8 +27,14 @@ pub fn interpolate(from: Int, first: Int, to: Int, last: Int, at: Int) -> Int {
     <= to - from
   claim result == on_line(from, first, to, last, at)
 
+  // The ground is most often looked up at one of its own points, which needs no division.
+  if at == to { return last }
+
   difference = (i128(last) - first).abs()
   change = difference.mul_div(i128(at) - from, i128(to) - from, :half_up) else never
+
+  // This shows that a tie is rounded the same way in both.
+  proof nearest_is_on_line(from, first, to, last, at, change)
   Int(if last >= first { first + change } else { first - change })
 }
 
@@ -51,6 +57,15 @@ pub spec fn on_line(from: Int, first: Int, to: Int, last: Int, at: Int) -> Int {
   } else {
     first - (run - 2 * change).floor_div(2 * run)
   }
+}
+
+proof fn nearest_is_on_line(from: Int, first: Int, to: Int, last: Int, at: Int, change: Int) {
+  require from <= at < to
+  require from - to
+    < 2 * (change * (to - from) - max(last - first, first - last) * (at - from))
+    <= to - from
+  claim on_line(from, first, to, last, at)
+    == if last >= first { first + change } else { first - change }
 }
 
 // Formats a count of millionths with three decimal places.

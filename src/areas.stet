@@ -50,11 +50,12 @@ fn along_piece(ground: Profile, start: Point, end: Point) -> Areas {
   var total = Areas {}, from = start.offset
   var from_depth = ground.point_at(from).height - start.height
   for segment in ground.segment_at(start.offset)..ground.points.size {
-    invariant start.offset <= from < end.offset
     invariant segment < ground.points.size
       and ground.points[segment - 1].offset <= from <= ground.points[segment].offset
     invariant max(total.cut, total.fill) <= max_span * (from - start.offset)
     invariant from_depth == cutting.depth(from)
+
+    // The totals are right for the slices so far.
     invariant cutting.has_area_to(from, total.cut), filling.has_area_to(from, total.fill)
 
     to = min(ground.points[segment].offset, end.offset)

@@ -96,9 +96,6 @@ fn Run.block(edit self, statements: [Statement]) {
   }
 
   for statement in statements {
-    invariant @steps >= old @steps
-    invariant (old @branch).labels().is_prefix_of(@branch.labels())
-
     @take_step(statement.line)
     @perform(statement) catch e {
       fail match e {

@@ -44,6 +44,12 @@ pub fn Survey.terrain_at(self, station: Number, max_gap: Number?) -> Terrain {
 
   next = @profiles.partition_point(known => known.station < station)
   after = @profiles[next]
+
+  // No other profile can be at this station.
+  prove every i, known in @profiles {
+    if known.station == station { i == next }
+  }
+
   if after.station == station { return Terrain { profile: after.profile, source: :surveyed } }
 
   before = @profiles[next - 1]

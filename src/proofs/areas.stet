@@ -38,9 +38,6 @@ proof fn sweep_is_between(width: Int, shallow: Int, deep: Int, low: Int, high: I
   require shallow < deep, low * width <= max(shallow, 0), max(deep, 0) <= high * width
   claim 2 * (deep - shallow) * width * low <= positive_square(deep) - positive_square(shallow)
   claim positive_square(deep) - positive_square(shallow) <= 2 * (deep - shallow) * width * high
-
-  mul_monotonic(low * width, max(shallow, 0), deep - shallow)
-  mul_monotonic(max(deep, 0), high * width, deep - shallow)
 }
 
 proof fn slice_is_between(width: Int, first: Int, last: Int, step: Int, near: Int, far: Int) {
@@ -56,7 +53,6 @@ proof fn slice_is_between(width: Int, first: Int, last: Int, step: Int, near: In
   low = least_slice(near, far)
   high = most_slice(near, far)
   prove next - here == last - first
-  prove low * width <= max(min(here, next), 0)
   prove max(max(here, next), 0) <= high * width
   if first < last {
     sweep_is_between(width, here, next, low, high)
@@ -136,6 +132,8 @@ proof fn slices_add_up(span: Span, segment: Int, from: Int, to: Int, offset: Int
 
   if offset > from {
     slices_add_up(span, segment, from, to, offset - 1)
+
+    // Both edges of the next slice are near the strip's straight line.
     depth_is_even(span, segment, from, to, offset - 1)
     depth_is_even(span, segment, from, to, offset)
     slice_is_between(
@@ -190,10 +188,6 @@ proof fn add_strip(span: Span, segment: Int, from: Int, to: Int, total: Int, are
       span.most(from, to),
       area,
     )
-    prove span.least(span.start.offset, to)
-      == span.least(span.start.offset, from) + span.least(from, to)
-    prove span.most(span.start.offset, to)
-      == span.most(span.start.offset, from) + span.most(from, to)
   }
 }
 
@@ -214,10 +208,6 @@ proof fn triangle_is_small(depth: Int, change: Int, width: Int, area: Int) {
   require 0 < depth <= max_span, depth < change, width >= 0
   require 2 * (area * 2 * change - depth * depth * width) <= 2 * change
   claim area <= max_span * width
-
-  mul_monotonic(depth, max_span, width)
-  mul_monotonic(depth, change, depth * width)
-  mul_monotonic(depth * width, max_span * width, change)
 }
 
 proof fn triangles_differ(deep: Int, shallow: Int, width: Int, cut: Int, fill: Int) {

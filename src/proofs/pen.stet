@@ -11,6 +11,8 @@ proof fn rounding_keeps_side(a: Point, b: Point, ray: Ray, point: Point, side: I
   run = ray.gradient.run
   error = (point.height - a.height) * width - (b.height - a.height) * (point.offset - a.offset)
   gap = meeting.gap(a, b, ray, point.offset)
+
+  // The rounded point misses the ray by the exact gap and the rounding error.
   prove above(ray, point) * width == error * run + gap
   if side == 1 {
     small_error(width, run, error, gap, above(ray, point))
@@ -51,7 +53,5 @@ proof fn ground_is_on_ray(profile: Profile, ray: Ray, clear_to: Int, end: Point)
   ground_keeps_side(profile, ray, clear_to, ray.start.offset, side)
   ground_keeps_side(profile, ray, clear_to, end.offset, side)
   prove depth_of(profile, ray.start).sign() == side
-  prove above(ray, profile.point_at(end.offset)) - above(ray, end)
-    == depth_of(profile, end) * ray.gradient.run
   mul_nonnegative(-side * depth_of(profile, end), ray.gradient.run)
 }

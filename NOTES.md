@@ -9,6 +9,12 @@
   reason, so that location gets a reason and no stakes. `--side` asks for the good side alone.
 - **Does every piece end at the ground?** Only slopes, shelves and pieces marked `until ground` do.
   A lane on a hillside has to pass from cut to fill, so the others keep their size.
+- **Is a slope that misses a peak only by rounding a touch?** We say no. Meetings are judged exactly,
+  but from the slope's rounded start and over blended heights that are rounded. A slope down at 3h:1v
+  from height 10 passes offset 2 at 9⅓, so it misses a peak that's blended to 9.333333, and goes on.
+  A tolerance would catch that, but would also stop slopes that really miss.
+- **Should there be a limit on the number of locations?** There's none. So a tiny `--every`, or an
+  `--every` over a survey with one wildly mistyped station, can use up the memory.
 
 ## Rules that must always hold
 
@@ -26,6 +32,7 @@
 - Offsets, heights, sizes and the numbers in a slant are within 1,000,000 of zero, so that the
   geometry can be exact. Stations and other numbers may have 12 digits before the point.
 - A point that's within half a millionth of the ground is `grounded`.
+- If rounding the end of a slope with a size takes it through the ground, it has met the ground there.
 - A piece that seeks the ground and starts on it has no length.
 - Pieces may follow a meeting, as for a ditch at the toe of a fill. The stake is at the very end.
 - A meeting at the survey's outermost point counts. A fixed piece that goes beyond it gives a reason.

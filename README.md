@@ -89,19 +89,53 @@ NOTES.md has the limits and the finer rules.
 
 ## What's proved, and what's tested
 
-Positions are worked out to a millionth of a unit, and "on the ground" allows for that rounding.
+Positions are worked out to a millionth of a unit, and "on the ground" and "on its line" allow half a
+millionth each way. The proofs start from the parsed options, section and survey, and are about calls
+that don't panic.
 
-These are proved, for calls that don't panic:
+These are proved:
 
-- A sloping piece that seeks the ground never goes past its first meeting with it, even a touch. It's
-  only said to leave the survey if it meets the ground nowhere in that profile.
-- Every stake is on the ground of the profile that was used, and within its width. That profile is
-  the surveyed one, or else lies between two surveyed ones and is no wider than either.
-- The list of locations has each requested station once, in order, and no others. Each gets one row,
-  with a stake for every side that was asked for or with a reason. Working out the rows always ends.
-- Neither area is ever negative.
+- **Locations.** The report has one row for each station that the options ask for, in order, and no
+  others. Working out the rows always ends. A row has a reason only if that station has no ground,
+  or the section gave no stake on a side that was asked for.
+- **Stakes.** A result has a stake for each side that was asked for. It's on that side of the center
+  line, and on the survey's ground at the row's station, within the surveyed width.
+- **Ground.** A surveyed profile is used as it is. A blend has the width that its two neighbors share
+  and all their bends within it, and its heights are theirs in proportion, but for rounding. It's
+  refused only if they share no width, or are further apart than `--max-gap`.
+- **Pieces.** Each piece that's run starts where the last one ended, and follows the slant that it
+  was given. A fixed one has its size. A `slope`, a `shelf` or a piece that says `until ground` ends
+  at the ground or at its size, and goes past neither. A touch is a meeting. A sloping one is only
+  said to leave the survey if it meets the ground nowhere ahead in that profile.
+- **Areas.** Cut and fill are measured separately, along the pieces from the center line to the
+  stake. Each lies between a lower and an upper sum of slices a millionth wide, with two millionths
+  of depth allowed for rounding. For a cutting 30 wide and 10 deep, they are within 0.001.
+- **Branch.** An arm is run only if its condition holds, and its label is then recorded. One that
+  isn't run records nothing, and no label is dropped while the section runs.
+- **Output.** The CSV is the headings and one record for each row. In both formats each number is in
+  its own column, to the nearest thousandth, a station is exact, and a reason comes with no stakes.
+  Unless output was lost, the exit code is then 1 if any row has a reason, and 0 if none has. A bad
+  file prints no rows.
+- **No overflow or panic** in blending the ground, drawing a piece or measuring the areas.
 
-These are only tested: reading the options and both files, what each statement means, the heights of
-blended ground, the sizes of the areas, the branch, the printing, the code that joins these steps, and
-that nothing panics. The tests compare whole locations with an independent model, try odd and damaged
-input, and run 100 km of road through the built program.
+**The proof of the first meeting stops at rounding.** It's exact for the slope from its rounded start,
+over the rounded ground. Each piece's end is rounded to a millionth, and a blended height can be off
+by a millionth. So a slope that would only just touch a peak can miss it, and go on to a meeting much
+further out, and one that would only just miss it can stop there. NOTES.md has an example.
+
+These are only tested:
+
+- Reading the options and both files, handing what was read to the proved code, and passing its
+  exit code on.
+- The values of formulas and conditions, what they see of the pen, and which statements run in what
+  order. So it's also only tested that nothing but pieces moves the pen once the center is placed,
+  and that a section which should give a stake does give one.
+- That the recorded branch reaches the row, its wording, and the wording of the reasons.
+- The table's last column for a result, and laying the table's cells out as lines.
+- That nothing else panics, and that reading the files ends.
+
+The tests compare whole locations, generated statements and the printed table with independent models,
+try odd and damaged input, and run 100 km of road through the built program.
+
+These are checked at run time: a profile's offsets and a survey's stations increase, and a parsed
+`slope` or `shelf` is marked as seeking the ground. The limits on steps and nesting are too.

@@ -59,6 +59,11 @@ test "formulas see stations and heights below zero, and a distance that's never 
   expect outcome(source, below_sea, :right, -20) == "30.000 -5.000 cut 0.000 fill 60.000"
 }
 
+test "a comment ends at a lone carriage return" {
+  expect from_above("lane out 3 # the lane\rshoulder out 2\nslope down at 2h:1v")
+    == "9.000 100.000 cut 0.000 fill 14.000"
+}
+
 test "a side that doesn't reach the ground has a reason and no stake" {
   expect outcome("center height 102\nslope down at 1%", flat(), :left)
     == "line 2: the slope leaves the survey at offset -40.000 before it meets the ground"

@@ -64,6 +64,36 @@ test "a comment ends at a lone carriage return" {
     == "9.000 100.000 cut 0.000 fill 14.000"
 }
 
+// These are all of Unicode's line breaks.
+table Break           | text: Str {
+  lf                  | "\n"
+  cr_lf               | "\r\n"
+  cr                  | "\r"
+  vertical_tab        | "\u{b}"
+  form_feed           | "\u{c}"
+  next_line           | "\u{85}"
+  line_separator      | "\u{2028}"
+  paragraph_separator | "\u{2029}"
+}
+
+test "every line is run and counted, whatever its comment and its ending" (
+  lines: List<(Text?, Break)>,
+) {
+  var source = "center height 0; "
+  for (comment, ending) in lines {
+    source.add("lane out 1")
+    if comment is some(words) {
+      source.add(" # {if Break.all.any(other => words.contains(other.text)) { "" } else { words }}")
+    }
+
+    source.add(ending.text)
+  }
+
+  level = profile([(0, 0), (1_000_000, 0)])
+  expect outcome(source, level) == "{lines.size}.000 0.000 cut 0.000 fill 0.000"
+  expect outcome(source + `refuse "here"`, level) == "line {lines.size + 1}: here"
+}
+
 test "a side that doesn't reach the ground has a reason and no stake" {
   expect outcome("center height 102\nslope down at 1%", flat(), :left)
     == "line 2: the slope leaves the survey at offset -40.000 before it meets the ground"

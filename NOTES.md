@@ -40,6 +40,7 @@
   `let` is worked out where it stands, even if nothing uses it.
 - A side that hasn't ended after 10,000 statements and loop passes gives a reason. So does one whose
   blocks and parts run 500 deep. Text that nests more than 100 deep is refused.
+- A section's line, and so its comment, ends at any of Unicode's line breaks, such as a lone CR.
 - A name can't be declared again while it's in scope, and a part can't call itself.
 - Each side starts with fresh variables.
 - A side that entered no arm or loop has the branch `none`.

@@ -8,7 +8,7 @@ pub data Token { kind: Kind, text: Text, start: Size, line: Int }
 
 pub type Tokens { source: Text, list: List<Token>, pub readonly position: Size = 0 }
 
-const blanks = ascii_set(" \t\r")
+const blanks = ascii_set(" \t")
 const digits = ascii_set("0123456789.")
 const word_bytes = ascii_set_where(c => c is 'a'..='z' | 'A'..='Z' | '0'..='9' | '_')
 const quote_ends = ascii_set("\"\n")
@@ -35,7 +35,12 @@ const symbols: List<Text> = [
   "}",
 ]
 
-pub fn split(source: Str) -> Tokens {
+// An editor may show any of these as the end of a line, so a comment mustn't run on past one.
+const line_breaks: List<Text> = ["\r\n", "\r", "\u{b}", "\u{c}", "\u{85}", "\u{2028}", "\u{2029}"]
+
+pub fn split(take source: Text) -> Tokens {
+  for line_break in line_breaks { source = source.replace(line_break, "\n") }
+
   var input = scan.new(source), list = List<Token>(), line = 1, open_parentheses = 0
   loop {
     input.skip_while(blanks)

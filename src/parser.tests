@@ -29,6 +29,13 @@ test "the center's height is given once, before any piece" {
   expect mistake(`part p() { center height 1 }`).starts_with("1:12: the center's height is given")
 }
 
+test "the road can't be measured before its center has a height" {
+  expect mistake("let dig = depth\ncenter height 5")
+    == "1:11: `depth` isn't known until after `center height`"
+  expect mistake("center height height + 1")
+    == "1:15: `height` isn't known until after `center height`"
+}
+
 test "a mistake in a piece is reported with its place" {
   expect mistake_in_body("lane 3") == "2:6: expected `out`, `up` or `down`, but found `3`"
   expect mistake_in_body("lane out at 2%") == "2:10: a lane needs a size, or `until ground`"

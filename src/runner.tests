@@ -1,3 +1,4 @@
+import scan
 import ./helpers { profile }
 import ./parser
 
@@ -92,6 +93,42 @@ test "every line is run and counted, whatever its comment and its ending" (
   level = profile([(0, 0), (1_000_000, 0)])
   expect outcome(source, level) == "{lines.size}.000 0.000 cut 0.000 fill 0.000"
   expect outcome(source + `refuse "here"`, level) == "line {lines.size + 1}: here"
+}
+
+// Each of these is a place in a formula, which `@` marks.
+table Nest | text: Str {
+  sum      | "1 + @"
+  product  | "@ * 1.5"
+  negated  | "-(@)"
+  larger   | "max(-500, @)"
+  tapered  | "along(-1: 0, 1: @)"
+}
+
+type Nests = List<Nest> where it.size <= 4
+
+test "a measure above `center height` is what it is below, or else it's refused" (
+  measure: formula.Measure,
+  nests: Nests,
+) {
+  var value: Text = measure.name
+  for nest in nests { value = nest.text.replace("@", value) }
+
+  source = """
+    let early = {value}
+    center height 90
+    if early != {value} \{ refuse "it changed" }
+    wall up until ground
+    """
+  if measure is :height | :depth {
+    expect outcome(source, flat(), :right, 1) fails scan.ParseError { line: 1, .. }
+  } else {
+    expect outcome(source, flat(), :right, 1) == "0.000 100.000 cut 0.000 fill 0.000"
+  }
+}
+
+test "a part that's defined above `center height` can measure the road" {
+  source = `part out_by_depth() { lane out depth }; center height 97; out_by_depth()`
+  expect outcome("{source}; wall up until ground", flat()) == "3.000 100.000 cut 9.000 fill 0.000"
 }
 
 test "a side that doesn't reach the ground has a reason and no stake" {

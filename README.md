@@ -81,7 +81,8 @@ and loop pass that was entered, by its condition, or by a label if `as label` co
 - **Numbers** (N) have `+ - * /`, parentheses, `min(…)` and `max(…)`. `along(station: N, …)` varies
   evenly from each of its stations to the next. `station` is the location. `distance` (from the
   center line), `height`, `ground` and `depth` (`ground - height`) are measured where the last piece
-  ended.
+  ended, or at the center line if none has. `height` and `depth` can't be used until after
+  `center height`.
 - **Conditions** (C) have `< <= == != >= >`, `and`, `or` and `not`. `cut`, `fill` and `grounded` say
   that the last piece ended below, above or on the ground.
 

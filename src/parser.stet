@@ -69,14 +69,24 @@ fn Parser.forget_variables(edit self, first: Slot) {
   if first < @variable_count { @variables.retain((_, slot) => slot < first) }
 }
 
-// Nothing can be drawn until the center has its height.
+// Nothing can be drawn until the center has its height, and nor can the road be measured.
 fn Parser.opening_action(edit self) -> Action {
-  if @input.eat("let") { return @declaration() }
-  if not @input.eat("center") { fail @input.expected("`center height`, `let` or `part`") }
+  is_let = @input.eat("let")
+  if not is_let {
+    if not @input.eat("center") { fail @input.expected("`center height`, `let` or `part`") }
+    @input.demand("height")
+    @has_center = true
+  }
 
-  @input.demand("height")
-  @has_center = true
-  :center(@formula())
+  start = @input.position
+  action: Action = if is_let { @declaration() } else { :center(@formula()) }
+  for token in @input.since(start) {
+    if Measure.from_name(token.text) is some(:height | :depth) {
+      fail @input.error_at(token, "`{token.text}` isn't known until after `center height`")
+    }
+  }
+
+  action
 }
 
 fn Parser.action(edit self) -> Action {

@@ -298,7 +298,12 @@ test "odd pieces give a stake or a reason, and never panic" (
   )
   body = pieces.map(piece => piece.source()).join("\n")
   ending = `if cut { wall up until ground } else { wall down until ground }`
-  expect not outcome("center height {center.text}\n{body}\n{ending}", ground, side).is_empty()
+  source = "center height {center.text}\n{body}\n{ending}"
+  if center is :depth {
+    expect outcome(source, ground, side) fails scan.ParseError { line: 1, column: 15, .. }
+  } else {
+    expect not outcome(source, ground, side).is_empty()
+  }
 }
 
 const example: [u8] = embed "../examples/hillside.section"

@@ -114,6 +114,8 @@ pub fn Tokens.eat_across_lines(edit self, word: Str) -> Bool {
   false
 }
 
+pub fn Tokens.since(self, start: Size) -> [Token] { @list[start..@position] }
+
 // Returns the tokens since an earlier position as one line, with a space for each gap.
 pub fn Tokens.text_since(self, start: Size) -> Text {
   var text = ""

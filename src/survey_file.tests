@@ -21,6 +21,12 @@ test "a spreadsheet's export is read" {
     == [Surveyed { station: 0, profile: profile([(-5, 1.234568), (5, 2)]) }]
 }
 
+test "columns that are ignored may share a name" {
+  expect read(
+    "station,offset,height,{each("code,code", "note,Note")}\n0,-5,2,a,b\n0,5,1,a,b\n"
+  ).profiles == [Surveyed { station: 0, profile: profile([(-5, 2), (5, 1)]) }]
+}
+
 test "a station keeps digits that a float would lose" {
   expect read("{header}123456789012.000001,0,0\n123456789012.000001,1,0\n").first_station()
     == 123456789012.000001

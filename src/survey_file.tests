@@ -27,6 +27,32 @@ test "columns that are ignored may share a name" {
   ).profiles == [Surveyed { station: 0, profile: profile([(-5, 2), (5, 1)]) }]
 }
 
+type Name = note | code | id
+
+// A column that's put before the one at `position`. Its cells are all the same.
+data Extra { position: u8, name: Name?, is_upper: Bool, cell: Text }
+
+test "other columns never change the ground" (extras: List<Extra>) {
+  var rows: List<List<Text>> = [["station", "offset", "height"], ["0", "-5", "2"], ["0", "5", "1"]]
+  for extra in extras {
+    at = Int(extra.position) % (rows[0].size + 1)
+    name = extra.name?.name else ""
+    rows[0].insert(at, if extra.is_upper { name.upper_ascii() } else { name })
+    for edit row in rows[1..] { row.insert(at, extra.cell) }
+  }
+
+  var writer = csv.Writer.for_programs(',')
+  for row in rows { writer.write_row(row) }
+  expect read(writer.take_text()).profiles
+    == [Surveyed { station: 0, profile: profile([(-5, 2), (5, 1)]) }]
+}
+
+test "a column that's used can't be named twice" {
+  expect problem(
+    "station,offset,height,{each("station", "Offset", " HEIGHT")}\n0,-5,2,0\n0,5,1,0\n"
+  ).starts_with("line 1: two columns have the same name")
+}
+
 test "a station keeps digits that a float would lose" {
   expect read("{header}123456789012.000001,0,0\n123456789012.000001,1,0\n").first_station()
     == 123456789012.000001

@@ -8,6 +8,9 @@ pub data BadSurvey { message: Text }
 
 data Row { line: Int, station: Number, point: Point }
 
+data Columns { count: Size, station: Column, offset: Column, height: Column }
+data Column { name: Text, index: Size }
+
 // The rows may come in any order, and other columns are ignored.
 pub fn read(text: Str) -> Survey {
   var rows = read_rows(text) catch csv.ParseError(e) { fail bad_line(e.line, "{e.kind.message()}") }
@@ -22,12 +25,14 @@ fn bad_line(line: Int, message: Str) -> BadSurvey {
 }
 
 fn read_rows(text: Str) -> List<Row> {
-  var reader = csv.named_reader(text, ',')
-  reader.rename_columns(name => name.trim().lower_ascii())
-  for name in ["station", "offset", "height"] {
-    if not reader.names.any(column => column == name) {
-      fail BadSurvey { message: "the first line has to name a column \"{name}\"" }
-    }
+  // The library's named reader would refuse a repeated name even in the columns that are ignored.
+  var reader = csv.reader(text, ',')
+  _ = reader.next()
+  columns = Columns {
+    count: reader.row.size,
+    station: find_column(reader, "station"),
+    offset: find_column(reader, "offset"),
+    height: find_column(reader, "height"),
   }
 
   var rows = List<Row>()
@@ -35,26 +40,47 @@ fn read_rows(text: Str) -> List<Row> {
     // A spreadsheet writes a blank line as a row of empty cells.
     if reader.row.all(cell => cell.is_blank()) { continue }
 
-    station = read_number(reader, "station")
-    point = Point { offset: read_length(reader, "offset"), height: read_length(reader, "height") }
+    // A decimal comma would otherwise shift the numbers into the wrong columns.
+    if reader.row.size != columns.count {
+      fail csv.ParseError { line: reader.line, kind: :wrong_cell_count }
+    }
+
+    station = read_number(reader, columns.station)
+    point = Point {
+      offset: read_length(reader, columns.offset),
+      height: read_length(reader, columns.height),
+    }
+
     rows.push(Row { line: reader.line, station, point })
   }
 
   rows
 }
 
-// Survey software often writes more decimal places than a Number has, so those are rounded.
-fn read_number(reader: csv.Reader, column: Str) -> Number {
-  cell = (reader.get(column) else panic("the header has this column")).trim()
-  if Number.read(cell) is some(exact) { return exact }
+fn find_column(header: csv.Reader, name: Str) -> Column {
+  names = header.row.map(cell => cell.trim().lower_ascii())
+  index = names.find_where(other => other == name)
+    else fail BadSurvey { message: "the first line has to name a column \"{name}\"" }
+  if names.count(other => other == name) > 1 {
+    fail csv.ParseError { line: header.line, kind: :duplicate_column }
+  }
 
-  float = cell.to_float() else fail bad_line(reader.line, "the {column} isn't a number")
-  Number.from_float(float, :half_up) else fail bad_line(reader.line, "the {column} is out of range")
+  Column { name, index }
 }
 
-fn read_length(reader: csv.Reader, column: Str) -> Length {
+// Survey software often writes more decimal places than a Number has, so those are rounded.
+fn read_number(reader: csv.Reader, column: Column) -> Number {
+  cell = reader.row[column.index].trim()
+  if Number.read(cell) is some(exact) { return exact }
+
+  float = cell.to_float() else fail bad_line(reader.line, "the {column.name} isn't a number")
+  Number.from_float(float, :half_up)
+    else fail bad_line(reader.line, "the {column.name} is out of range")
+}
+
+fn read_length(reader: csv.Reader, column: Column) -> Length {
   Length.of(read_number(reader, column).units)
-    else fail bad_line(reader.line, "the {column} has to be between -1,000,000 and 1,000,000")
+    else fail bad_line(reader.line, "the {column.name} has to be between -1,000,000 and 1,000,000")
 }
 
 // Takes one station's rows, in order of offset.

@@ -15,8 +15,7 @@ test "rows are sorted into profiles, and a repeated point counts once" {
 }
 
 test "a spreadsheet's export is read" {
-  text =
-    "\u{feff}Code, Height ,Station,OFFSET\r\n\"a,b\", 1.23456789 ,0,-5\r\n,,,\r\n\r\nc,2,0,5\r\n"
+  text = "\u{feff}Code, Height ,Station,OFFSET\r\n\"a,b\", 1.23456789 ,0,-5\r\n,,,\r\n\r\n \r\nc,2,0,5\r\n"
   expect read(text).profiles
     == [Surveyed { station: 0, profile: profile([(-5, 1.234568), (5, 2)]) }]
 }
@@ -111,7 +110,8 @@ test "a mistake is reported with its line" {
     == "line 4: line 2 gives this station and offset another height"
   expect problem("{header}0,1,2\n0,2,2\n5,1,3\n")
     == "line 4: this is its station's only point, and a profile needs two"
-  expect problem("{header}0,1,2\n0,2\n").starts_with("line 3: ")
+  expect problem("{header}0,1,2\n{each("0,2", "0,2,2,5")}\n")
+    == "line 3: a row has a different number of cells than the header"
 }
 
 test "a damaged file is read or refused, without a panic" (position: u8, insert: Text) {

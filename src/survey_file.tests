@@ -52,6 +52,11 @@ test "a column that's used can't be named twice" {
   ).starts_with("line 1: two columns have the same name")
 }
 
+test "ditto marks in a note don't hide the ground point between them" {
+  expect problem("station,offset,height,note\n0,-20,0,rock\n0,0,0,\"\n0,4,2,\"\n0,20,0,grass\n")
+    == "line 3: a quote here isn't closed on its line, and hides a ground point"
+}
+
 test "a station keeps digits that a float would lose" {
   expect read("{header}123456789012.000001,0,0\n123456789012.000001,1,0\n").first_station()
     == 123456789012.000001

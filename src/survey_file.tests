@@ -57,6 +57,42 @@ test "ditto marks in a note don't hide the ground point between them" {
     == "line 3: a quote here isn't closed on its line, and hides a ground point"
 }
 
+// These are notes as a person might type them, with no care for CSV's quoting.
+table Note | text: Str {
+  plain    | "rock"
+  ditto    | `"`
+  opened   | `"old fence`
+  inches   | `pipe 6"`
+  quoted   | `"kerb, top"`
+}
+
+type NotePosition = Int where 0 <= it <= 3
+
+test "a survey that's accepted has the point on every line" (notes: List<Note>, at: NotePosition) {
+  var names: List<Text> = ["station", "offset", "height"]
+  names.insert(at, "note")
+  var text = names.join(",")
+  all_notes = notes + [:plain, :plain]
+  for offset, note in all_notes {
+    var cells: List<Text> = ["0", "{offset}", "1"]
+    cells.insert(at, note.text)
+    text.add("\n{cells.join(",")}")
+  }
+
+  survey = read(text) catch _ {
+    expect notes.any(note => note is :ditto | :opened | :inches)
+    return
+  }
+
+  expect survey.profiles[0].profile.points.size == all_notes.size
+}
+
+test "a note may run over several lines" {
+  expect read(
+    "station,offset,height,note\n0,-5,2,\"fence,\noak, ash, elm, yew\"\n0,5,1,\n"
+  ).profiles == [Surveyed { station: 0, profile: profile([(-5, 2), (5, 1)]) }]
+}
+
 test "a station keeps digits that a float would lose" {
   expect read("{header}123456789012.000001,0,0\n123456789012.000001,1,0\n").first_station()
     == 123456789012.000001

@@ -47,5 +47,7 @@
 - Areas are measured to the section's own outline, with no allowance for pavement or topsoil.
 - A survey is refused if a station has only one point, or two heights at one offset. Give a cliff a
   small width. Column names ignore case, and other columns are ignored.
+- A quoted cell may run over several lines, but the survey is refused if more than one of that row's
+  lines looks like a ground point, as when `"` is used as a ditto mark.
 - Rows are printed together at the end, and take about 1 KB of memory each until then.
 - If the output can't be written, the exit code is 3, or 141 for a closed pipe.

@@ -45,6 +45,10 @@ fn read_rows(text: Str) -> List<Row> {
       fail csv.ParseError { line: reader.line, kind: :wrong_cell_count }
     }
 
+    if hides_point(reader.row, columns) {
+      fail bad_line(reader.line, "a quote here isn't closed on its line, and hides a ground point")
+    }
+
     station = read_number(reader, columns.station)
     point = Point {
       offset: read_length(reader, columns.offset),
@@ -66,6 +70,22 @@ fn find_column(header: csv.Reader, name: Str) -> Column {
   }
 
   Column { name, index }
+}
+
+// Two stray quotes, such as ditto marks, make one cell of everything between them. That's valid
+// CSV, but unlike a real note of several lines, it leaves two lines that look like ground points.
+fn hides_point(row: [Text], columns: Columns) -> Bool {
+  if not row.any(cell => cell.has('\n')) { return false }
+
+  // A cell that's closed on its own line is properly quoted, so its commas don't separate anything.
+  unquoted = row.map(cell => if cell.has('\n') { copy cell } else { cell.replace(",", " ") })
+  unquoted.join(",").lines().count(line => looks_like_point(line, columns)) > 1
+}
+
+fn looks_like_point(line: Str, columns: Columns) -> Bool {
+  cells = line.split(',').list()
+  used = [columns.station.index, columns.offset.index, columns.height.index]
+  cells.size >= columns.count and used.all(index => cells[index].trim().to_float() is not none)
 }
 
 // Survey software often writes more decimal places than a Number has, so those are rounded.

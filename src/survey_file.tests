@@ -37,7 +37,10 @@ test "other columns never change the ground" (extras: List<Extra>) {
     at = Int(extra.position) % (rows[0].size + 1)
     name = extra.name?.name else ""
     rows[0].insert(at, if extra.is_upper { name.upper_ascii() } else { name })
-    for edit row in rows[1..] { row.insert(at, extra.cell) }
+
+    // With both a line break and commas, a cell could be just what a pair of ditto marks leaves.
+    cell = if extra.cell.has('\n') { extra.cell.replace(",", "") } else { copy extra.cell }
+    for edit row in rows[1..] { row.insert(at, cell) }
   }
 
   var writer = csv.Writer.for_programs(',')
@@ -91,6 +94,13 @@ test "a note may run over several lines" {
   expect read(
     "station,offset,height,note\n0,-5,2,\"fence,\noak, ash, elm, yew\"\n0,5,1,\n"
   ).profiles == [Surveyed { station: 0, profile: profile([(-5, 2), (5, 1)]) }]
+}
+
+test "commas in another quoted cell neither raise the alarm nor silence it" {
+  names = "code,station,offset,height,note,more\n"
+  expect problem(names + `"1,2,3,4",0,-5,2,"` + "\n" + `","5,6,7,8,9"` + "\n,0,5,1,,\n") == "none"
+  expect problem(names + `"a,b",0,-5,2,",` + "\n" + `,0,0,9,",` + "\n,0,5,1,,\n")
+    == "line 2: a quote here isn't closed on its line, and hides a ground point"
 }
 
 test "a station keeps digits that a float would lose" {

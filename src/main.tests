@@ -200,6 +200,14 @@ test "a survey's other columns needn't be UTF-8" with scenarios {
   })
 }
 
+test "a mistyped station doesn't make --every use up the memory" with scenarios {
+  with_tool(() => {
+    scenarios.write_file("slip", flat_survey.replace("100,", "100000100,"))
+    expect run_command("plain slip --every 100")
+      == refusal("--every would take more than 1,000,000 steps from 0.000 to 100000100.000")
+  })
+}
+
 test "bad input prints no rows, and exits with 2" with scenarios {
   with_tool(() => {
     scenarios.write_file("typo", "\u{feff}center height 0\r\nlane out wdith\r\n")

@@ -111,6 +111,11 @@ fn run(options: Options) -> u8 {
     }
   }
 
+  // No value in a file or an option can ask for more rows than there's memory for.
+  claim before Job.rows(job, list) {
+    list.size <= max(job.survey.profiles.size, options.at.size + 1_000_001)
+  }
+
   claim if succeeds and result == 3 { io.with_stdout failed _ }
   claim if fails { io.printed() == [] }
 

@@ -13,8 +13,8 @@
   but from the slope's rounded start and over blended heights that are rounded. A slope down at 3h:1v
   from height 10 passes offset 2 at 9⅓, so it misses a peak that's blended to 9.333333, and goes on.
   A tolerance would catch that, but would also stop slopes that really miss.
-- **Should there be a limit on the number of locations?** There's none. So a tiny `--every`, or an
-  `--every` over a survey with one wildly mistyped station, can use up the memory.
+- **Is a million steps of `--every` enough?** The spec has no limit, but every row is held in memory,
+  so more is refused as a wrong option. A longer job has to be split with `--from` and `--to`.
 
 ## Rules that must always hold
 

@@ -17,7 +17,7 @@ stakeout: no stakes at 1 of 4 locations
 
 | Option | Meaning |
 |-|-|
-| `--every D` | Stake at this interval, and at the last station. |
+| `--every D` | Stake at this interval, and at the last station. It may take up to 1,000,000 steps. |
 | `--from S`, `--to S` | Where `--every` starts and ends. They default to the survey's ends. |
 | `--at S` | Stake at this station too. It can be repeated. |
 | `--max-gap D` | Don't blend the ground between profiles that are more than D apart. |
@@ -97,8 +97,9 @@ that don't panic.
 These are proved:
 
 - **Locations.** The report has one row for each station that the options ask for, in order, and no
-  others. Working out the rows always ends. A row has a reason only if that station has no ground,
-  or the section gave no stake on a side that was asked for.
+  others. `--every` is refused just when it runs backward or takes more than a million steps.
+  Working out the rows always ends. A row has a reason only if that station has no ground, or the
+  section gave no stake on a side that was asked for.
 - **Stakes.** A result has a stake for each side that was asked for. It's on that side of the center
   line, and on the survey's ground at the row's station, within the surveyed width.
 - **Ground.** A surveyed profile is used as it is. A blend has the width that its two neighbors share

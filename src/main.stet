@@ -61,9 +61,14 @@ fn read_survey(file: cli.File) -> Survey {
 
 fn requested_stations(options: Options, ground: Survey) -> List<Number> {
   claim if succeeds { options.asks_for_just(ground, result) }
-  claim fails
-    == (options.every is not none
-      and (options.from else ground.first_station()) > (options.to else ground.last_station()))
+  claim if succeeds {
+    result.size <= max(ground.profiles.size, options.at.size + 1_000_001)
+  }
+
+  // Only an --every is refused, if it runs backward or takes more than a million steps.
+  spec length =
+    (options.to else ground.last_station()).units - (options.from else ground.first_station()).units
+  claim fails == (options.every is some(stride) and not (0 <= length <= 1_000_000 * stride.units))
 
   step = options.every else {
     if options.at.is_empty() { return ground.profiles.map(known => known.station) }
@@ -75,6 +80,12 @@ fn requested_stations(options: Options, ground: Survey) -> List<Number> {
   if from > to {
     fail BadInput {
       message: "--every would start at {numbers.exact_text(from)}, which is after its end at {numbers.exact_text(to)}",
+    }
+  }
+
+  if not stations.is_within_limit(from, to, step) {
+    fail BadInput {
+      message: "--every would take more than {stations.max_steps.with_commas()} steps from {numbers.exact_text(from)} to {numbers.exact_text(to)}",
     }
   }
 

@@ -44,6 +44,12 @@ awk -F, '
   END { if (!failed && NR != 20002) wrong("count of rows") }
 ' rows.csv
 
+# The most locations that --every allows: each meter of 1,000 km.
+printf 'station,offset,height\n0,-9,-1\n0,9,-1\n1000000,-9,-1\n1000000,9,-1\n' > level.csv
+"$PROGRAM" road.section level.csv --every 1 --csv > rows.csv
+awk -F, 'NR > 1 && ($1 != NR - 2 || $5 != 6) { failed = 1 } END { exit failed || NR != 1000002 }' \
+  rows.csv || { echo "wrong rows for 1,000 km"; exit 1; }
+
 # A crew mustn't take a part of the list for all of it.
 if [ -w /dev/full ]; then
   code=0

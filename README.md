@@ -105,15 +105,17 @@ These are proved:
 - **Ground.** A surveyed profile is used as it is. A blend has the width that its two neighbors share
   and all their bends within it, and its heights are theirs in proportion, but for rounding. It's
   refused only if they share no width, or are further apart than `--max-gap`.
-- **Pieces.** Each piece that's run starts where the last one ended, and follows the slant that it
-  was given. A fixed one has its size. A `slope`, a `shelf` or a piece that says `until ground` ends
-  at the ground or at its size, and goes past neither. A touch is a meeting. A sloping one is only
-  said to leave the survey if it meets the ground nowhere ahead in that profile.
+- **Pieces.** `center height` starts the outline on the center line, at that height. Each piece
+  that's run starts where the last one ended, and follows the slant that it was given. A fixed one
+  has its size. A `slope`, a `shelf` or a piece that says `until ground` ends at the ground or at its
+  size, and goes past neither. A touch is a meeting. A sloping one is only said to leave the survey
+  if it meets the ground nowhere ahead in that profile.
 - **Areas.** Cut and fill are measured separately, along the pieces from the center line to the
   stake. Each lies between a lower and an upper sum of slices a millionth wide, with two millionths
   of depth allowed for rounding. For a cutting 30 wide and 10 deep, they are within 0.001.
 - **Branch.** An arm is run only if its condition holds, and its label is then recorded. One that
-  isn't run records nothing, and no label is dropped while the section runs.
+  isn't run records nothing, and no label is dropped while the section runs. The row has those
+  labels.
 - **Output.** The CSV is the headings and one record for each row. In both formats each number is in
   its own column, to the nearest thousandth, a station is exact, and a reason comes with no stakes.
   Unless output was lost, the exit code is then 1 if any row has a reason, and 0 if none has. A bad
@@ -132,7 +134,7 @@ These are only tested:
 - The values of formulas and conditions, what they see of the pen, and which statements run in what
   order. So it's also only tested that nothing but pieces moves the pen once the center is placed,
   and that a section which should give a stake does give one.
-- That the recorded branch reaches the row, its wording, and the wording of the reasons.
+- The wording of the branch, the reasons and the headings.
 - The table's last column for a result, and laying the table's cells out as lines.
 - That nothing else panics, and that reading the files ends.
 

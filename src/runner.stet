@@ -50,6 +50,18 @@ pub fn stake_side(section: Section, station: Number, side: Side, ground: Profile
     }
   }
 
+  // That outline is the one that the section's statements drew, and the branch is the one they
+  // took.
+  claim if succeeds {
+    any Run.block(run, statements) returned _ {
+      statements == section.statements
+        and result.branch == run.branch
+        and any areas.between(_, outline) returned measured {
+          result.areas == measured and outline == run.pen.outline
+        }
+    }
+  }
+
   // Only a piece draws anything, and it does so over this side's ground.
   claim never uses Pen.draw except [Run.draw]
   claim never uses Pen.seek except [Run.draw]
@@ -141,6 +153,13 @@ fn Run.try_arm(edit self, arm: Arm) -> Bool {
 fn Run.perform(edit self, statement: Statement) {
   claim @steps >= old @steps
   claim (old @branch).labels().is_prefix_of(@branch.labels())
+
+  // The outline starts on the center line, at the height that was written.
+  claim if succeeds and statement.action is :center(height) {
+    @pen.outline == [@pen.at]
+      and @pen.at.offset == 0
+      and millionths((old self).place(), height) == @pen.at.height
+  }
 
   // A piece is drawn as it was written, from where the last one ended.
   claim if succeeds and statement.action is :piece(piece) {

@@ -9,10 +9,12 @@
   reason, so that location gets a reason and no stakes. `--side` asks for the good side alone.
 - **Does every piece end at the ground?** Only slopes, shelves and pieces marked `until ground` do.
   A lane on a hillside has to pass from cut to fill, so the others keep their size.
-- **Is a slope that misses a peak only by rounding a touch?** We say no. Meetings are judged exactly,
-  but from the slope's rounded start and over blended heights that are rounded. A slope down at 3h:1v
-  from height 10 passes offset 2 at 9⅓, so it misses a peak that's blended to 9.333333, and goes on.
-  A tolerance would catch that, but would also stop slopes that really miss.
+- **May rounding decide an exact tie?** We say yes. Meetings are judged exactly, but from the slope's
+  rounded start and over blended heights that are rounded. A slope down at 3h:1v from height 10 passes
+  offset 2 at 9⅓, so it misses a peak that's blended to 9.333333, and goes on. Likewise, a slope that
+  would meet the ground exactly at its size can end a millionth short, and get another shelf. A
+  tolerance would catch those, but would also stop slopes that really miss. Exact fractions would
+  settle both, at the cost of new geometry and new proofs.
 - **Is a million steps of `--every` enough?** The spec has no limit, but every row is held in memory,
   so more is refused as a wrong option. A longer job has to be split with `--from` and `--to`.
 

@@ -62,8 +62,9 @@ A piece is `KIND out|up|down [SIZE] [at SLANT] [until ground]`.
   comes sooner. A `lane`, `shoulder`, `curb`, `ditch` or `wall` keeps its size and may pass through
   the ground, unless it says `until ground`. A piece that ends at the ground needs no size.
 - **Size.** It's a width after `out`, and a height after `up` or `down`.
-- **Slant.** Write `2%`, `3h:1v` or `1v:3h`. After `out`, a negative slant falls away from the
-  center. With no slant, `out` is level, and `up` and `down` are vertical.
+- **Slant.** Write `2%`, `3h:1v` or `1v:3h`. After `out`, a negative slant, such as `-2%` or
+  `3h:-1v`, falls away from the center. With no slant, `out` is level, and `up` and `down` are
+  vertical.
 
 | Statement | Meaning |
 |-|-|
@@ -125,7 +126,8 @@ These are proved:
 **The proof of the first meeting stops at rounding.** It's exact for the slope from its rounded start,
 over the rounded ground. Each piece's end is rounded to a millionth, and a blended height can be off
 by a millionth. So a slope that would only just touch a peak can miss it, and go on to a meeting much
-further out, and one that would only just miss it can stop there. NOTES.md has an example.
+further out, and one that would only just miss it can stop there. A millionth can also decide `cut`,
+`fill` or `grounded`, and so the branch. NOTES.md has examples.
 
 These are only tested:
 

@@ -83,6 +83,20 @@ test "a touch is judged after the start and the blended ground are rounded" {
   expect stake_by_peak("center height 10; slope down at 3h:1v", 2, 1) == point(30, 0)
 }
 
+// The same question covers this. With exact thirds, the slope would meet the ground at offset 8.
+test "`grounded` is judged after rounding too, which can add a shelf" {
+  source = """
+    center height 0
+    lane out 1 at 3h:1v; lane out 1 at 3h:1v
+    slope up 6 at 1h:1v
+    while not grounded \{ shelf out 3; slope up 6 at 1h:1v }
+    """
+  level = survey_file.read("station,offset,height\n0,0,6\n0,20,6\n3,0,7\n3,20,7\n")
+  :result(stakes) = Job { section: parser.parse(source), survey: level, only: :right }.outcome_at(2)
+    else panic("there's a stake")
+  expect stakes.right?.stake == point(11.000001, 6.666667)
+}
+
 // The rest of this file checks whole locations against a model that shares no code with the
 // program. Every corner in it is at a whole offset, so it can walk outward one unit at a time.
 

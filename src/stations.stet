@@ -38,7 +38,6 @@ fn Interval.stations(self) -> List<Number> {
 
   var stations = List<Number>(), next = i128(@from.units)
   while next < @to.units {
-    invariant next >= @from.units and (next - @from.units) % @step.units == 0
     invariant next == @from.units + stations.size * @step.units and stations.size <= max_steps
 
     stations.push(Number.units(Int(next)))

@@ -53,7 +53,6 @@ proof fn slice_is_between(width: Int, first: Int, last: Int, step: Int, near: In
   low = least_slice(near, far)
   high = most_slice(near, far)
   prove next - here == last - first
-  prove max(max(here, next), 0) <= high * width
   if first < last {
     sweep_is_between(width, here, next, low, high)
   } else if first > last {

@@ -122,7 +122,7 @@ fn run(options: Options) -> u8 {
     }
   }
 
-  // No value in a file or an option can ask for more rows than there's memory for.
+  // However wrong a station or a step is, it can't multiply the rows without limit.
   claim before Job.rows(job, list) {
     list.size <= max(job.survey.profiles.size, options.at.size + 1_000_001)
   }

@@ -50,8 +50,7 @@ pub fn stake_side(section: Section, station: Number, side: Side, ground: Profile
     }
   }
 
-  // That outline is the one that the section's statements drew, and the branch is the one they
-  // took.
+  // The outline and the branch are those that the section's statements left.
   claim if succeeds {
     any Run.block(run, statements) returned _ {
       statements == section.statements

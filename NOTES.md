@@ -2,21 +2,9 @@
 
 ## Open questions about the spec
 
-- **May a location between two surveyed profiles have a result?** We say yes. Its ground is blended
-  from those two profiles, only over the offsets that both cover, and its row says `interpolated`.
-  `--max-gap` limits this, and `--max-gap 0` forbids it. Ground is never extended past a survey.
-- **What if only one side of the road finds the ground?** The spec asks for either a result or a
-  reason, so that location gets a reason and no stakes. `--side` asks for the good side alone.
-- **Does every piece end at the ground?** Only slopes, shelves and pieces marked `until ground` do.
-  A lane on a hillside has to pass from cut to fill, so the others keep their size.
-- **May rounding decide an exact tie?** We say yes. Meetings are judged exactly, but from the slope's
-  rounded start and over blended heights that are rounded. A slope down at 3h:1v from height 10 passes
-  offset 2 at 9⅓, so it misses a peak that's blended to 9.333333, and goes on. Likewise, a slope that
-  would meet the ground exactly at its size can end a millionth short, and get another shelf. A
-  tolerance would catch those, but would also stop slopes that really miss. Exact fractions would
-  settle both, at the cost of new geometry and new proofs.
-- **Is a million steps of `--every` enough?** The spec has no limit, but every row is held in memory,
-  so more is refused as a wrong option. A longer job has to be split with `--from` and `--to`.
+- **What if one piece both crosses the right of way and reaches a height beyond 1,000,000?** The first
+  lets a `try` fall back, and the second is a mistake. We say that it crosses, since a piece that
+  leaves the survey is also reported for that and not for its height.
 
 ## Rules that must always hold
 
@@ -26,30 +14,50 @@
 4. Cut and fill are the areas between the section and the ground, and never cancel each other.
 5. The branch that's printed is the one that placed the stake.
 6. A mistake in a section or a survey is reported, and never hangs or crashes the command.
+7. No piece of a result, and no stake, lies beyond the right of way.
+8. An undone attempt leaves no trace in the stakes, the areas or the branch.
+9. A fallback is used only when every earlier attempt doesn't fit, and never hides a mistake.
 
 ## Other rules
 
+- A location between two profiles has its ground blended from them, only over the offsets that both
+  cover, and its row says `interpolated`. `--max-gap 0` forbids this. Ground is never extended past a
+  survey.
+- If only one side finds the ground, the location gets a reason and no stakes. `--side` asks for the
+  good side alone.
+- Rounding may decide an exact tie. Meetings are judged exactly, but from the slope's rounded start
+  and over blended heights that are rounded. A slope down at 3h:1v from height 10 passes offset 2 at
+  9⅓, so it misses a peak that's blended to 9.333333, and goes on. Likewise, a slope that would meet
+  the ground exactly at its size can end a millionth short, and get another shelf. And it's a piece's
+  rounded end that's compared with the right of way.
 - Numbers have six decimal places. A survey's extra places are rounded, and a section's or an
   option's are refused. Results print with three, but a station prints with six if it needs them.
-- Offsets, heights, sizes and the numbers in a slant are within 1,000,000 of zero, so that the
-  geometry can be exact. Stations and other numbers may have 12 digits before the point.
+- Offsets, heights, sizes, rights of way and the numbers in a slant are within 1,000,000 of zero, so
+  that the geometry can be exact. Stations and other numbers may have 12 digits before the point.
 - A point that's within half a millionth of the ground is `grounded`.
 - If rounding the end of a slope with a size takes it through the ground, it has met the ground there.
 - A piece that seeks the ground and starts on it has no length.
 - Pieces may follow a meeting, as for a ditch at the toe of a fill. The stake is at the very end.
 - A meeting at the survey's outermost point counts. A fixed piece that goes beyond it gives a reason.
+- A piece that would pass both the right of way and the survey's edge is reported for the nearer, and
+  for the right of way if they're at the same offset.
+- A right of way outlasts the block or part that it's in, unless that's in an attempt that's undone.
+- `try` is a reserved word, but `of` and `way` aren't.
+- An attempt's default label has its position in its `try`, counting those that have labels too.
 - `along` gives a reason outside its first and last stations, so that no design is made up either. A
   `let` is worked out where it stands, even if nothing uses it.
 - A side that hasn't ended after 10,000 statements and loop passes gives a reason. So does one whose
-  blocks and parts run 500 deep. Text that nests more than 100 deep is refused.
+  blocks and parts run 500 deep. Text that nests more than 100 deep is refused. A whole `try` is one
+  statement, as a whole `if` is, and the steps inside its undone attempts count too.
 - A section's line, and so its comment, ends at any of Unicode's line breaks, such as a lone CR.
 - A name can't be declared again while it's in scope, and a part can't call itself.
 - Each side starts with fresh variables.
-- A side that entered no arm or loop has the branch `none`.
+- A side that entered no arm, loop or kept attempt has the branch `none`.
 - Areas are measured to the section's own outline, with no allowance for pavement or topsoil.
 - A survey is refused if a station has only one point, or two heights at one offset. Give a cliff a
   small width. Column names ignore case, and other columns are ignored.
 - A quoted cell may run over several lines, but the survey is refused if more than one of that row's
   lines looks like a ground point, as when `"` is used as a ditto mark.
-- Rows are printed together at the end, and take about 1 KB of memory each until then.
+- Rows are printed together at the end, and take about 1 KB of memory each until then, and more for
+  each undone attempt. That's why `--every` is refused beyond a million steps.
 - If the output can't be written, the exit code is 3, or 141 for a closed pipe.

@@ -76,14 +76,14 @@ test "a touch counts after another piece, and on blended ground" {
   expect stake_by_peak("center height 10; slope down at 4h:1v", 2, 1.5) == point(2, 9.5)
 }
 
-// NOTES.md has an open question about this. Both slopes would touch the peak if thirds were exact.
+// NOTES.md lets rounding decide a tie. Both slopes would touch the peak if thirds were exact.
 test "a touch is judged after the start and the blended ground are rounded" {
   rounded_start = "center height 10; lane out 1 at 3h:-1v; slope down at 3h:1v"
   expect stake_by_peak(rounded_start, 3, 0) == point(30.000001, 0)
   expect stake_by_peak("center height 10; slope down at 3h:1v", 2, 1) == point(30, 0)
 }
 
-// The same question covers this. With exact thirds, the slope would meet the ground at offset 8.
+// The same rule covers this. With exact thirds, the slope would meet the ground at offset 8.
 test "`grounded` is judged after rounding too, which can add a shelf" {
   source = """
     center height 0

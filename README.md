@@ -74,6 +74,7 @@ A piece is `KIND out|up|down [SIZE] [at SLANT] [until ground]`.
 | `while C { … }` | Repeat. |
 | `left { … }`, `right { … }` | Run on that side only. |
 | `part name(a, b) { … }`, `name(1, 2)` | Define a group of statements, and use it further down. |
+| `right of way N` | For the rest of this side, a piece that would go further than N from the center line gives a reason. If several are run, the nearest counts. |
 | `refuse "why"` | Give this location a reason in place of a result. |
 
 A statement ends at a new line or a `;`, and `#` starts a comment. The printed branch lists each arm

@@ -225,3 +225,36 @@ test "bad input prints no rows, and exits with 2" with scenarios {
       == refusal("--every would start at 101.000, which is after its end at 100.000")
   })
 }
+
+// The survey's rows are separated by spaces.
+fn expect_report(section: Str, points: Str, options: Str, exit_code: Int, printed: Str) {
+  with_tool(() => {
+    scenarios.write_file("road", section)
+    scenarios.write_file("ground", "station,offset,height\n{points.replace(" ", "\n")}\n")
+    ran = run_command("road ground {options}")
+    expect ran.stdout == printed
+    expect ran.exit_code == exit_code
+  })
+}
+
+test "a right of way varies along the road, and gives each location its own reason" with scenarios {
+  section = """
+    center height 100
+    right of way along(0: 8, 10: 7.999, 20: 3, 30: 20, 40: 20)
+    lane out 4
+    if station == 30 \{ right \{ right of way 3 } }
+    if station == 40 \{ left \{ right of way -20 } }
+    right of way 30
+    slope down at 2h:1v
+    """
+  printed = """
+    station,ground,left_offset,left_height,right_offset,right_height,cut_area,fill_area,left_branch,right_branch,reason
+    0.000,surveyed,-8.000,98.000,8.000,98.000,0.000,24.000,none,none,
+    10.000,,,,,,,,,,left: line 7: the slope crosses the right of way at offset -7.999 | right: line 7: the slope crosses the right of way at offset 7.999
+    20.000,,,,,,,,,,left: line 3: the lane crosses the right of way at offset -3.000 | right: line 3: the lane crosses the right of way at offset 3.000
+    30.000,,,,,,,,,,right: line 4: the section is already past the right of way at offset 3.000
+    40.000,,,,,,,,,,left: line 5: the right of way is negative
+
+    """
+  expect_report(section, "0,-40,98 0,40,98 40,-40,98 40,40,98", "--csv --every 10", 1, printed)
+}

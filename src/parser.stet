@@ -107,7 +107,10 @@ fn Parser.action(edit self) -> Action {
   if @input.eat("if") { return @choice() }
   if @input.eat("while") { return :repeat(@arm().0) }
   if @input.eat("left") { return :only(:left, @block()) }
-  if @input.eat("right") { return :only(:right, @block()) }
+  if @input.eat("right") {
+    return if @input.eat("of") { @right_of_way() } else { :only(:right, @block()) }
+  }
+
   if @input.eat("refuse") { return @refusal() }
   if @part_indexes.get(start.text) is some(index) { return @call(index) }
 
@@ -145,6 +148,11 @@ fn Parser.call(edit self, index: Size) -> Action {
   }
 
   :call(index, arguments)
+}
+
+fn Parser.right_of_way(edit self) -> Action {
+  @input.demand("way")
+  :right_of_way(@formula())
 }
 
 fn Parser.refusal(edit self) -> Action {

@@ -77,6 +77,14 @@ test "a part is defined at the top, before it's used, and can't call itself" {
   expect mistake_in_body(`part p(a) {}; p(a)`) == "2:17: no number is named `a` here"
 }
 
+test "a right of way goes wherever a piece can, and reserves no words" {
+  expect mistake_in_body(`let of = 1; let way = 2; right { right of way way + of }`) == "none"
+  expect mistake(`part p() { right of way 9 }; center height 0`) == "none"
+  expect mistake("right of way 9").starts_with("1:1: expected `center height`")
+  expect mistake_in_body("right of 9") == "2:10: expected `way`, but found `9`"
+  expect mistake_in_body("right of way") == "2:13: expected a number, but found the end of the file"
+}
+
 test "a refusal has to give a reason" {
   expect mistake_in_body("refuse 1") == "2:8: expected a reason in quotes, but found `1`"
   expect mistake_in_body(`refuse " "`) == "2:8: the reason is blank"

@@ -15,7 +15,7 @@ pub table Plumb | sign: Int {
   down          | -1
 }
 
-pub type Stuck = left_survey | away_from_ground | out_of_range
+pub type Stuck = left_survey | crossed(right_of_way: Distance) | away_from_ground | out_of_range
 
 pub type Pen {
   pub readonly ground: Profile,
@@ -26,14 +26,21 @@ pub type Pen {
 
   // Every corner so far, which ends with `at`.
   pub readonly outline: List<Point>,
+
+  // The nearest that it has been given.
+  pub readonly right_of_way: Distance? = none,
 }
   claim @ground.covers(@at.offset), @at.offset >= 0
   claim is_outline(@ground, @outline), @outline[@outline.size - 1] == @at
   claim if @depth == 0 { is_on_ground(@ground, @at) }
   claim @depth == 0 or @depth == @ground.point_at(@at.offset).height - @at.height
+  claim every corner in @outline { is_within(@right_of_way, corner.offset) }
 
 // Where a piece would end if nothing stopped it, which may be out of a Point's range.
 data Target { offset: i128, height: i128 }
+
+// The furthest that a piece may go, and why one that would go further can't.
+data Boundary { offset: Length, stuck: Stuck }
 
 // Returns a pen on the ground at the center line, or none if that wasn't surveyed.
 pub fn Pen.at_center(take ground: Profile) -> Pen? {
@@ -52,6 +59,20 @@ pub fn Pen.start_at(edit self, height: Length) {
   @at = Point { offset: 0, height }
   @depth = @ground.point_at(0).height - height
   @outline = [@at]
+}
+
+// Keeps all later pieces within this distance. Returns false if the pen is already further out.
+pub fn Pen.keep_within(edit self, boundary: Distance) -> Bool {
+  claim result == (@at.offset <= boundary)
+  claim if result {
+    @right_of_way == min(boundary, (old @right_of_way) else boundary)
+  }
+
+  claim if not result { identical(self, old self) }
+
+  if @at.offset > boundary { return false }
+  @right_of_way = min(boundary, @right_of_way else boundary)
+  true
 }
 
 // Draws a piece of a fixed size, which may pass through the ground.
@@ -77,6 +98,7 @@ pub fn Pen.seek(edit self, gradient: Gradient, limit: Extent?) {
 
   claim if fails {
     fails Stuck.left_survey
+      or fails Stuck.crossed(_)
       or limit is some(extent)
         and target(old @at, gradient, extent).height.abs() > numbers.max_length
   }
@@ -95,10 +117,11 @@ pub fn Pen.seek(edit self, gradient: Gradient, limit: Extent?) {
   found = meeting.first_meeting(@ground, ray)
   end = limit.map(extent => target(@at, gradient, extent))
   if found is some(point) and (end is not some(last) or not is_past(@at, point, last)) {
+    if point.offset > @boundary().offset { fail @boundary().stuck }
     return @land(point)
   }
 
-  reached = @point_of(end else fail Stuck.left_survey)
+  reached = @point_of(end else fail @boundary().stuck)
   surface = @ground.point_at(reached.offset)
   if (surface.height - reached.height).sign() != -@depth.sign() { return @move_to(reached) }
 
@@ -137,14 +160,26 @@ pub fn Pen.seek_plumb(edit self, way: Plumb, limit: Distance?) {
   @land(@ground.point_at(@at.offset))
 }
 
+// Returns the right of way, unless the survey's edge is nearer.
+fn Pen.boundary(self) -> Boundary {
+  edge = @ground.right_edge()
+  if @right_of_way is some(offset) and offset <= edge {
+    Boundary { offset, stuck: :crossed(offset) }
+  } else {
+    Boundary { offset: edge, stuck: :left_survey }
+  }
+}
+
 fn Pen.point_of(self, end: Target) -> Point {
-  if not (@ground.left_edge() <= end.offset <= @ground.right_edge()) { fail Stuck.left_survey }
+  boundary = @boundary()
+  if not (@ground.left_edge() <= end.offset <= boundary.offset) { fail boundary.stuck }
 
   Point { offset: Int(end.offset), height: Length.of(end.height) else fail Stuck.out_of_range }
 }
 
 fn Pen.move_to(edit self, point: Point) {
   proved require @ground.covers(point.offset), point.offset >= @at.offset
+  proved require is_within(@right_of_way, point.offset)
 
   if point == @at { return }
 
@@ -155,6 +190,7 @@ fn Pen.move_to(edit self, point: Point) {
 
 fn Pen.land(edit self, point: Point) {
   proved require is_on_ground(@ground, point), point.offset >= @at.offset
+  proved require is_within(@right_of_way, point.offset)
 
   @depth = 0
   @at = point
@@ -187,6 +223,11 @@ fn is_past(start: Point, point: Point, end: Target) -> Bool {
 // A level line never climbs to a height.
 pub spec fn can_reach(gradient: Gradient, extent: Extent) -> Bool {
   extent is :width(_) or gradient.rise != 0
+}
+
+// The offset is no further out than the right of way, if there is one.
+pub spec fn is_within(right_of_way: Distance?, offset: Int) -> Bool {
+  right_of_way is not some(boundary) or offset <= boundary
 }
 
 // An outline starts on the center line, never turns back, and stays within the survey.

@@ -111,7 +111,7 @@ fn Run.block(edit self, statements: [Statement]) {
     @perform(statement) catch e {
       fail match e {
         formula.Fault(fault) => halt(statement.line, fault.message)
-        BadPiece(bad) => halt(statement.line, bad.message)
+        BadNumber(bad) => halt(statement.line, bad.message)
         TooDeep(_) => halt(statement.line, "parts and blocks are nested too deeply")
         Halt(halted) => halted
       }
@@ -173,6 +173,7 @@ fn Run.perform(edit self, statement: Statement) {
   match statement.action {
     :assign(slot, value) => @variables[slot] = @value(value)
     :center(height) => @pen.start_at(@length(height))
+    :right_of_way(distance) => @keep_within(distance, statement.line)
     :choose(arms) => for arm in arms {
       invariant @steps >= old @steps
       invariant (old @branch).labels().is_prefix_of(@branch.labels())
@@ -212,19 +213,30 @@ fn Run.place(self) -> Place {
 
 fn Run.value(self, formula: Formula) -> Number { @place().value(formula) }
 
-table BadPiece  | message: Str {
-  too_large     | "a size, height or slant is beyond 1,000,000"
-  negative_size | "the size is negative"
-  bad_run       | "the slant's h has to be more than 0"
-  bad_rise      | "a piece that goes up or down needs a slant of more than 0"
+table BadNumber         | message: Str {
+  too_large             | "a size, height or slant is beyond 1,000,000"
+  negative_size         | "the size is negative"
+  negative_right_of_way | "the right of way is negative"
+  bad_run               | "the slant's h has to be more than 0"
+  bad_rise              | "a piece that goes up or down needs a slant of more than 0"
 }
 
 fn Run.length(self, formula: Formula) -> Length {
-  Length.of(@value(formula).units) else fail BadPiece.too_large
+  Length.of(@value(formula).units) else fail BadNumber.too_large
 }
 
 fn Run.distance(self, formula: Formula) -> Distance {
-  Distance.of(@length(formula)) else fail BadPiece.negative_size
+  Distance.of(@length(formula)) else fail BadNumber.negative_size
+}
+
+fn Run.keep_within(edit self, formula: Formula, line: Int) {
+  boundary = Distance.of(@length(formula)) else fail BadNumber.negative_right_of_way
+  if not @pen.keep_within(boundary) {
+    fail halt(
+      line,
+      "the section is already past the right of way at offset {@offset_text(boundary)}",
+    )
+  }
 }
 
 fn Run.draw(edit self, piece: Piece) {
@@ -256,23 +268,26 @@ fn Run.gradient(self, heading: Heading, slant: Slant?) -> Gradient {
   given = slant else return Gradient { run: 1, rise: 0 }
   run = @length(given.run)
   rise = @length(given.rise)
-  if run <= 0 { fail BadPiece.bad_run }
-  if heading is not :out and rise <= 0 { fail BadPiece.bad_rise }
+  if run <= 0 { fail BadNumber.bad_run }
+  if heading is not :out and rise <= 0 { fail BadNumber.bad_rise }
 
   Gradient { run, rise: if heading is :down { -rise } else { rise } }
 }
 
 fn Run.describe(self, stuck: Stuck, piece: Piece) -> Text {
   name = piece.kind.name
-  edge = numbers.rounded_text(@pen.ground.right_edge() * @side.sign)
+  edge = @offset_text(@pen.ground.right_edge())
   match stuck {
     :left_survey if piece.seeks =>
       "the {name} leaves the survey at offset {edge} before it meets the ground"
     :left_survey => "the {name} leaves the survey at offset {edge}"
+    :crossed(boundary) => "the {name} crosses the right of way at offset {@offset_text(boundary)}"
     :away_from_ground => "the {name} heads away from the ground"
     :out_of_range => "the {name} reaches a height beyond 1,000,000"
   }
 }
+
+fn Run.offset_text(self, distance: Length) -> Text { numbers.rounded_text(distance * @side.sign) }
 
 // `outward` is the ground as it's seen from the center line, looking to this side.
 pub spec fn faces(ground: Profile, side: Side, outward: Profile) -> Bool {

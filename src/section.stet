@@ -12,6 +12,7 @@ pub type Action =
   | assign(Slot, Formula)
   | center(Formula)
   | piece(Piece)
+  | right_of_way(Formula)
   | choose(List<Arm>)  // Runs the first arm whose condition holds, if any.
   | repeat(Arm)
   | call(part: Size, arguments: List<Formula>)

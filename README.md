@@ -71,6 +71,7 @@ A piece is `KIND out|up|down [SIZE] [at SLANT] [until ground]`.
 | `center height N` | The road's height at the center line. Only `let` and `part` may come before it. |
 | `let name = N`, `set name = N` | Declare a variable for the rest of its block, or change it. |
 | `if C { … } else if C { … } else { … }` | Choose a branch. |
+| `try { … } else try { … } else { … }` | Keep the first attempt that fits. |
 | `while C { … }` | Repeat. |
 | `left { … }`, `right { … }` | Run on that side only. |
 | `part name(a, b) { … }`, `name(1, 2)` | Define a group of statements, and use it further down. |
@@ -87,6 +88,30 @@ and loop pass that was entered, by its condition, or by a label if `as label` co
   `center height`.
 - **Conditions** (C) have `< <= == != >= >`, `and`, `or` and `not`. `cut`, `fill` and `grounded` say
   that the last piece ended below, above or on the ground.
+
+### Falling back
+
+```
+right of way 14
+lane out 4
+try as flat {
+  slope down at 4h:1v
+} else try as steep {
+  slope down at 2h:1v
+} else as wall {
+  wall down until ground
+}
+```
+
+The first attempt that fits is kept, and a later failure doesn't reopen the choice. An attempt doesn't
+fit if a piece leaves the survey, heads away from the ground or crosses the right of way, if it's
+already past a right of way, if it runs `refuse`, or if it ends off the ground. Its pieces, variables,
+labels and rights of way are then undone. Any other reason, such as division by zero, is a mistake,
+and no `try` catches it.
+
+If no attempt fits, the last `else` runs, and needn't end on the ground. Without one, the `try` fails
+with its last attempt's reason, which an attempt around it takes as its own. The default labels are
+`try 1`, `try 2` and so on, and `fallback`.
 
 NOTES.md has the limits and the finer rules.
 

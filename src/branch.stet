@@ -16,6 +16,15 @@ pub fn Branch.enter(edit self, label: Str) {
   }
 }
 
+// Goes on with the labels of a later branch.
+pub fn Branch.append(edit self, later: Branch) {
+  claim @labels() == (old self).labels() + later.labels()
+
+  for entry in later.entries {
+    for _ in 0..entry.times { @enter(entry.label) }
+  }
+}
+
 // Returns text such as "cut; bench x2", or "none" if no arm was entered.
 pub fn Branch.text(self) -> Text {
   if @entries.is_empty() { return "none" }

@@ -258,3 +258,39 @@ test "a right of way varies along the road, and gives each location its own reas
     """
   expect_report(section, "0,-40,98 0,40,98 40,-40,98 40,40,98", "--csv --every 10", 1, printed)
 }
+
+test "a slope falls back to a steeper one, and then to a wall" with scenarios {
+  section = """
+    center height 100
+    right of way 14
+    lane out 4
+    try as flat \{
+      slope down at 4h:1v
+    } else try as steep \{
+      slope down at 2h:1v
+    } else as wall \{
+      wall down until ground
+    }
+    """
+  printed = """
+    station  ground    L offset  L height  R offset  R height    cut    fill  branch or reason
+      0.000  surveyed   -14.000    97.500    14.000    97.500  0.000  45.000  left: flat | right: flat
+     20.000  surveyed   -14.000    95.000    14.000    95.000  0.000  90.000  left: steep | right: steep
+     40.000  surveyed    -4.000    94.999     4.000    94.999  0.000  40.008  left: wall | right: wall
+
+    """
+  expect_report(
+    section,
+    "0,-40,97.5 0,40,97.5 20,-40,95 20,40,95 40,-40,94.999 40,40,94.999",
+    "",
+    0,
+    printed,
+  )
+}
+
+test "`try` is a reserved word" with scenarios {
+  with_tool(() => {
+    scenarios.write_file("road", "let try = 2\ncenter height 100\nslope down at 2h:1v\n")
+    expect run_command("road flat") == refusal("road:1:5: `try` is a reserved word")
+  })
+}

@@ -2,7 +2,9 @@
 import scan
 import ./formula { Formula, Measure, Slot }
 import ./formula_parser { Standing, Variables }
-import ./section { Action, Arm, Heading, Kind, Part, Piece, Section, Side, Slant, Statement }
+import ./section {
+  Action, Arm, Attempt, Heading, Kind, Part, Piece, Section, Side, Slant, Statement,
+}
 import ./tokens { Tokens }
 
 type Parser {
@@ -15,7 +17,7 @@ type Parser {
 }
 
 // The reserved words that aren't the cases of some type.
-const keywords = "along and as at center else if let max min not or part refuse set until while"
+const keywords = "along and as at center else if let max min not or part refuse set try until while"
 
 pub fn parse(source: Str) -> Section fails scan.ParseError {
   var parser = Parser { input: tokens.split(source) }
@@ -105,6 +107,7 @@ fn Parser.action(edit self) -> Action {
   if @input.eat("let") { return @declaration() }
   if @input.eat("set") { return @assignment() }
   if @input.eat("if") { return @choice() }
+  if @input.is_next("try") { return @first_fit() }
   if @input.eat("while") { return :repeat(@arm().0) }
   if @input.eat("left") { return :only(:left, @block()) }
   if @input.eat("right") {
@@ -183,6 +186,20 @@ fn Parser.choice(edit self) -> Action {
   }
 
   :choose(arms)
+}
+
+// Parses "try [as LABEL] BLOCK", then any more of those after `else`, and then any last `else`.
+fn Parser.first_fit(edit self) -> Action {
+  var attempts = List<Attempt>()
+  while @input.is_next("try") {
+    line = @input.next().line
+    label = @label("try {attempts.size + 1}")
+    attempts.push(Attempt { line, label, body: @block() })
+    if not @input.eat_across_lines("else") { return :first_fit(attempts, none) }
+  }
+
+  label = @label("fallback")
+  :first_fit(attempts, Arm { condition: none, label, body: @block() })
 }
 
 // Parses "CONDITION [as LABEL] BLOCK". Returns the arm, and its condition as it was written.

@@ -51,7 +51,7 @@ test "a name is declared once, before it's used" {
   expect mistake_in_body("let a = 1; let a = 2") == "2:16: `a` is already in use"
   expect mistake_in_body("set a = 1") == "2:5: expected a name that `let` gave, but found `a`"
   expect mistake_in_body("let 1 = 1") == "2:5: expected a name, but found `1`"
-  word = each("depth", "lane", "up", "cut", "along", "left")
+  word = each("depth", "lane", "up", "cut", "along", "left", "try")
   expect mistake_in_body("let {word} = 1") == "2:5: `{word}` is a reserved word"
 }
 
@@ -83,6 +83,17 @@ test "a right of way goes wherever a piece can, and reserves no words" {
   expect mistake("right of way 9").starts_with("1:1: expected `center height`")
   expect mistake_in_body("right of 9") == "2:10: expected `way`, but found `9`"
   expect mistake_in_body("right of way") == "2:13: expected a number, but found the end of the file"
+}
+
+test "a `try` has blocks, which keep their names to themselves, and at most one last `else`" {
+  expect mistake_in_body("try lane out 3") == "2:5: expected `\{`, but found `lane`"
+  expect mistake_in_body(`try {} else if cut {}`) == "2:13: expected `\{`, but found `if`"
+  expect mistake_in_body(`try {} else {} else {}`)
+    == "2:16: expected the end of the line, but found `else`"
+  expect mistake_in_body(`try {} try {}`) == "2:8: expected the end of the line, but found `try`"
+  expect mistake_in_body(`try { let a = 1 } else { lane out a }`)
+    == "2:35: no number is named `a` here"
+  expect mistake_in_body("try \{".repeat(999)).ends_with("this is nested too deeply")
 }
 
 test "a refusal has to give a reason" {

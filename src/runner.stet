@@ -6,12 +6,16 @@ import ./ground { Point, Profile, is_on_ground }
 import ./meeting { Gradient, Ray }
 import ./numbers { Length, Number }
 import ./pen { Distance, Extent, Pen, Plumb, Stuck }
-import ./section { Arm, Heading, Part, Piece, Section, Side, Slant, Statement }
+import ./section { Arm, Attempt, Heading, Part, Piece, Section, Side, Slant, Statement }
 
 pub data Staked { stake: Point, areas: Areas, branch: Branch }
 
 // Says why there's no stake.
 pub data Halt { reason: Text }
+
+// Says why the section doesn't fit this place. It's the only failure that a `try` recovers from,
+// and becomes a Halt if none does. Every mistake is a Halt from the start.
+data Misfit { reason: Text }
 
 // A loop that never finds the ground has to end in a reason, like any other location. Each
 // statement and each pass of a loop is one step. A real section takes some tens.
@@ -80,12 +84,16 @@ pub fn stake_side(section: Section, station: Number, side: Side, ground: Profile
     variables: List.filled(section.variable_count, Number(0)),
   }
 
-  run.block(section.statements) catch TooDeep {} { panic("the outermost block is one deep") }
+  run.block(section.statements) catch e {
+    fail match e {
+      TooDeep(_) => panic("the outermost block is one deep")
+      Misfit(unfit) => Halt { reason: unfit.reason }
+      Halt(halted) => halted
+    }
+  }
 
   if run.pen.depth != 0 {
-    gap = numbers.exact_text(Number.units(run.pen.depth.abs()))
-    relation = if run.pen.depth > 0 { "below" } else { "above" }
-    fail Halt { reason: "the section ends {gap} {relation} the ground" }
+    fail Halt { reason: "the section ends {gap_text(run.pen.depth)}" }
   }
 
   end = run.pen.at
@@ -97,6 +105,12 @@ pub fn stake_side(section: Section, station: Number, side: Side, ground: Profile
 }
 
 fn halt(line: Int, reason: Str) -> Halt { Halt { reason: "line {line}: {reason}" } }
+fn misfit(line: Int, reason: Str) -> Misfit { Misfit { reason: "line {line}: {reason}" } }
+
+fn gap_text(depth: Int) -> Text {
+  gap = numbers.exact_text(Number.units(depth.abs()))
+  "{gap} {if depth > 0 { "below" } else { "above" }} the ground"
+}
 
 fn Run.block(edit self, statements: [Statement]) {
   max_depth 500
@@ -114,6 +128,7 @@ fn Run.block(edit self, statements: [Statement]) {
         BadNumber(bad) => halt(statement.line, bad.message)
         TooDeep(_) => halt(statement.line, "parts and blocks are nested too deeply")
         Halt(halted) => halted
+        Misfit(unfit) => fail unfit
       }
     }
   }
@@ -149,6 +164,40 @@ fn Run.try_arm(edit self, arm: Arm) -> Bool {
   true
 }
 
+// Keeps the first attempt that fits. If none does, it runs the fallback, or fails as the last did.
+fn Run.first_fit(edit self, attempts: [Attempt], fallback: Arm?) {
+  for i, attempt in attempts {
+    @attempt(attempt) catch Misfit(unfit) {
+      if i == attempts.size - 1 and fallback is none { fail unfit }
+      continue
+    }
+
+    return
+  }
+
+  if fallback is some(arm) { _ = @try_arm(arm) }
+}
+
+// The attempt is made in a run of its own, so one that fails changes nothing here but the steps.
+fn Run.attempt(edit self, attempt: Attempt) {
+  // The branch isn't copied, since a loop of attempts would copy a longer one on each pass.
+  var trial = Run { ..self, branch: Branch.new() }
+  trial.block(attempt.body) catch e {
+    @steps = trial.steps
+    fail e
+  }
+
+  @steps = trial.steps
+  if trial.pen.depth != 0 {
+    fail misfit(attempt.line, "the attempt ends {gap_text(trial.pen.depth)}")
+  }
+
+  @pen = take trial.pen
+  @variables = take trial.variables
+  @branch.enter(attempt.label)
+  @branch.append(trial.branch)
+}
+
 fn Run.perform(edit self, statement: Statement) {
   claim @steps >= old @steps
   claim (old @branch).labels().is_prefix_of(@branch.labels())
@@ -180,6 +229,7 @@ fn Run.perform(edit self, statement: Statement) {
 
       if @try_arm(arm) { break }
     }
+    :first_fit(attempts, fallback) => @first_fit(attempts, fallback)
     :repeat(arm) => while @try_arm(arm) {
       invariant @steps >= old @steps
       invariant (old @branch).labels().is_prefix_of(@branch.labels())
@@ -189,9 +239,13 @@ fn Run.perform(edit self, statement: Statement) {
     }
     :call(part, arguments) => @call(@parts[part], arguments)
     :only(side, body) => if side == @side { @block(body) }
-    :refuse(reason) => fail halt(statement.line, reason)
+    :refuse(reason) => fail misfit(statement.line, reason)
     :piece(piece) => @draw(piece) catch Stuck(stuck) {
-      fail halt(statement.line, @describe(stuck, piece))
+      reason = @describe(stuck, piece)
+      match stuck {
+        :left_survey | :crossed(_) | :away_from_ground => fail misfit(statement.line, reason)
+        :out_of_range => fail halt(statement.line, reason)
+      }
     }
   }
 }
@@ -232,7 +286,7 @@ fn Run.distance(self, formula: Formula) -> Distance {
 fn Run.keep_within(edit self, formula: Formula, line: Int) {
   boundary = Distance.of(@length(formula)) else fail BadNumber.negative_right_of_way
   if not @pen.keep_within(boundary) {
-    fail halt(
+    fail misfit(
       line,
       "the section is already past the right of way at offset {@offset_text(boundary)}",
     )

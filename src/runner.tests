@@ -316,6 +316,92 @@ test "parts that go too deep, or multiply without end, give a reason" {
   expect from_above(tower(60, 2)) == "line 1: the section hasn't ended after 10,000 steps"
 }
 
+// Runs the statements from 2 above level ground, and returns the branch.
+fn branch_from_above(statements: Str) -> Text {
+  branch_of("center height 102; {statements}", flat())
+}
+
+test "the first attempt that fits is kept, and is named by its label or its position" {
+  expect branch_from_above(`try { wall down 2 } else try { lane out 1 / 0 }`) == "try 1"
+  expect branch_from_above(`try as a {} else try { wall down 2 } else {}`) == "try 2"
+  expect branch_from_above(`try {} else try as b { try {} else { wall down 2 } }`) == "b; fallback"
+  expect branch_from_above(`wall down 2; try { try {} }; try { try {}; try {} }`) == "try 1 x5"
+}
+
+test "an attempt that doesn't fit is undone, and gives its reason if there's no `else`" {
+  misfit = each(
+    "lane out 51",
+    "slope up at 1h:1v",
+    "wall up until ground",
+    "right of way 4; slope down at 2h:1v",
+    "right of way 0.5",
+    `refuse "no"`,
+  )
+  attempt = "try \{ lane out 1; {misfit} }"
+  expect from_above("{attempt} else \{ wall down 2 }") == "0.000 100.000 cut 0.000 fill 0.000"
+  expect from_above("try \{ {attempt} } else \{ wall down 2 }") == from_above("wall down 2")
+  expect from_above("try \{} else {attempt}") == from_above("lane out 1; {misfit}")
+}
+
+test "an attempt has to end on the ground, but the last `else` needn't" {
+  expect from_above("try \{\n} else try \{\nwall down 2.0001 }")
+    == "line 2: the attempt ends 0.000100 below the ground"
+  expect from_above("try \{}\n\nelse try \{}; wall down 2")
+    == "line 3: the attempt ends 2.000 above the ground"
+  expect from_above(`try {} else { lane out 1 }; wall down 2`)
+    == "1.000 100.000 cut 0.000 fill 2.000"
+}
+
+test "a kept attempt leaves its variables and its right of way, and isn't reopened" {
+  kept = `let w = 1; try { set w = 3; right of way 3; wall down 2 } else { wall down 2 }`
+  expect from_above("{kept}; lane out w") == "3.000 100.000 cut 0.000 fill 0.000"
+  expect from_above("{kept}; lane out w + 1") == crossing("lane", "3.000")
+}
+
+test "undoing an attempt doesn't lift a right of way from before it" {
+  expect from_above(`right of way 3; try { right of way 1 } else { lane out 4 }`)
+    == crossing("lane", "3.000")
+}
+
+test "no `try` hides a mistake" {
+  mistake = each(
+    "lane out 1 / 0",
+    "let a = 999999999999 * 999999999999",
+    "lane out along(1: 1, 2: 1)",
+    "lane out -1",
+    "lane out 1000001",
+    "slope down at 0h:1v",
+    "slope down at 0%",
+    "wall up 1000000",
+    "right of way -1",
+    "right of way 1000001",
+    `while fill {}`,
+  )
+  nest = each(`@`, `try { @ } else { wall down 2 }`, `try {} else try { @ }`, `try {} else { @ }`)
+  expect from_above(mistake).starts_with("line 1: ")
+  expect from_above("try \{ {nest.replace("@", mistake)} } else \{ wall down 2 }")
+    == from_above(mistake)
+}
+
+test "attempts that nest too deeply are a mistake" {
+  var source = `part p0() {}; `
+  for i in 1..=300 {
+    source.add("part p{i}() \{ try \{ p{i - 1}() } else \{} }; ")
+  }
+
+  expect from_above("{source}wall down 2; {each("p300()", `right { p300() }`)}")
+    == "line 1: parts and blocks are nested too deeply"
+}
+
+test "the steps in an undone attempt still count" {
+  // The center and the `try` are a step each, and so are each attempt's lanes and the wall.
+  undone = "try \{ {"lane out 0; ".repeat(4_998)} {each("lane out 0", `refuse "no"`)} }"
+  expect from_above("{undone} else try \{ {"lane out 0; ".repeat(4_998)} wall down 2 }")
+    == "0.000 100.000 cut 0.000 fill 0.000"
+  expect from_above("{undone} else try \{ {"lane out 0; ".repeat(4_999)} wall down 2 } else \{}")
+    == "line 1: the section hasn't ended after 10,000 steps"
+}
+
 // These include the ends of each range, and numbers that have to be rounded.
 table Odd  | text: Str {
   zero     | "0"

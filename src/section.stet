@@ -14,6 +14,7 @@ pub type Action =
   | piece(Piece)
   | right_of_way(Formula)
   | choose(List<Arm>)  // Runs the first arm whose condition holds, if any.
+  | first_fit(attempts: List<Attempt>, fallback: Arm?)
   | repeat(Arm)
   | call(part: Size, arguments: List<Formula>)
   | only(Side, List<Statement>)
@@ -21,6 +22,9 @@ pub type Action =
 
 // The label stands for the arm in the printed branch. An `else` has no condition.
 pub data Arm { condition: Condition?, label: Text, body: List<Statement> }
+
+// One of the ways in which a `try` may go on. The line is that of its own `try`.
+pub data Attempt { line: Int, label: Text, body: List<Statement> }
 
 pub table Side | sign: Int {
   left         | -1

@@ -23,6 +23,7 @@ stakeout: no stakes at 1 of 4 locations
 | `--max-gap D` | Don't blend the ground between profiles that are more than D apart. |
 | `--side left`, `--side right` | Do one side alone. The areas are then that side's. |
 | `--csv` | Print CSV in place of a table. |
+| `--why` | Add a last column, which says why each undone attempt didn't fit. |
 
 With neither `--every` nor `--at`, it does each surveyed station. It exits with 0 if every location
 has a result, 1 if any has a reason, and 2 if a file or an option is wrong.
@@ -112,6 +113,13 @@ and no `try` catches it.
 If no attempt fits, the last `else` runs, and needn't end on the ground. Without one, the `try` fails
 with its last attempt's reason, which an attempt around it takes as its own. The default labels are
 `try 1`, `try 2` and so on, and `fallback`.
+
+`--why` shows whether a wall calls for more land or a wider survey. For a result, it lists the undone
+attempts in order, left side first, and leaves out any that were inside another undone attempt:
+
+```
+left: flat: line 5: the slope crosses the right of way at offset -14.000 | right: flat: …
+```
 
 NOTES.md has the limits and the finer rules.
 

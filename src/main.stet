@@ -26,6 +26,7 @@ data Options {
   max_gap: Gap?,      // don't blend the ground between profiles that are further apart
   side: Side?,        // do only this side
   csv: Bool,          // print CSV in place of a table
+  why: Bool,          // add a column that says why each undone attempt didn't fit
 } where every is not none or from is none and to is none, "--from and --to need --every"
 
 Options is cli.Cli {
@@ -117,7 +118,11 @@ fn run(options: Options) -> u8 {
         and job.only == options.side
         and options.asks_for_just(job.survey, list)
         and io.printed()
-          == (if options.csv { report.as_csv(rows) } else { report.as_table(rows) }).bytes
+          == (if options.csv {
+            report.as_csv(rows, options.why)
+          } else {
+            report.as_table(rows, options.why)
+          }).bytes
         and result == if rows.any(row => row.outcome is :reason(_)) { 1 } else { 0 }
     }
   }
@@ -139,7 +144,12 @@ fn run(options: Options) -> u8 {
 
   rows = job.rows(requested_stations(options, job.survey))
 
-  output = if options.csv { report.as_csv(rows) } else { report.as_table(rows) }
+  output = if options.csv {
+    report.as_csv(rows, options.why)
+  } else {
+    report.as_table(rows, options.why)
+  }
+
   io.with_stdout(add => add(output)) catch e {
     return complain(3, "the output is incomplete: {e.unquoted()}")
   }

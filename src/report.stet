@@ -4,23 +4,28 @@ import unicode
 import ./areas
 import ./numbers
 import ./runner { Staked }
+import ./section { Side }
 import ./staking { Row, Stakes }
 
-pub fn as_table(rows: [Row]) -> Text {
+pub fn as_table(rows: [Row], with_why: Bool) -> Text {
   claim any unicode.format_table(lines, _) returned text {
-    result == text and lines == [table_headings] + rows.map(row => table_cells(row))
+    result == text
+      and lines
+        == [headings(table_headings, with_why)] + rows.map(row => table_cells(row, with_why))
   }
 
-  lines = [table_headings] + rows.map(row => table_cells(row))
+  lines = [headings(table_headings, with_why)] + rows.map(row => table_cells(row, with_why))
   unicode.format_table(lines, [:right, :left, :right, :right, :right, :right, :right, :right])
 }
 
-pub fn as_csv(rows: [Row]) -> Text {
-  claim result == csv_line(csv_headings) + rows.flat_map(row => csv_line(csv_cells(row)))
+pub fn as_csv(rows: [Row], with_why: Bool) -> Text {
+  claim result
+    == csv_line(headings(csv_headings, with_why))
+      + rows.flat_map(row => csv_line(csv_cells(row, with_why)))
 
   var writer = csv.Writer.for_programs(',', line_ending: :lf)
-  writer.write_row(csv_headings)
-  for row in rows { writer.write_row(csv_cells(row)) }
+  writer.write_row(headings(csv_headings, with_why))
+  for row in rows { writer.write_row(csv_cells(row, with_why)) }
   writer.take_text()
 }
 
@@ -34,8 +39,14 @@ const csv_headings: List<Text> = [
   "fill_area", "left_branch", "right_branch", "reason",
 ]
 
-fn table_cells(row: Row) -> List<Text> {
-  claim result.size == 9 and shows_measurements(result, row, "-")
+fn headings(take usual: List<Text>, with_why: Bool) -> List<Text> {
+  if with_why { usual.push("why") }
+  usual
+}
+
+fn table_cells(row: Row, with_why: Bool) -> List<Text> {
+  claim result.size == (if with_why { 10 } else { 9 }) and shows_measurements(result, row, "-")
+  claim if with_why { result[9] == why(row) }
   claim if row.outcome is :reason(reason) { result[8] == "NO STAKES: {reason}" }
 
   note = match row.outcome {
@@ -43,11 +54,14 @@ fn table_cells(row: Row) -> List<Text> {
     :reason(reason) => "NO STAKES: {reason}"
   }
 
-  measurements(row, missing: "-") + [note]
+  var cells = measurements(row, missing: "-") + [note]
+  if with_why { cells.push(why(row)) }
+  cells
 }
 
-fn csv_cells(row: Row) -> List<Text> {
-  claim result.size == 11 and shows_measurements(result, row, "")
+fn csv_cells(row: Row, with_why: Bool) -> List<Text> {
+  claim result.size == (if with_why { 12 } else { 11 }) and shows_measurements(result, row, "")
+  claim if with_why { result[11] == why(row) }
   claim match row.outcome {
     :result(stakes) =>
       result[8] == branch(stakes.left) and result[9] == branch(stakes.right) and result[10] == ""
@@ -59,7 +73,9 @@ fn csv_cells(row: Row) -> List<Text> {
     :reason(reason) => ["", "", reason]
   }
 
-  measurements(row, missing: "") + notes
+  var cells = measurements(row, missing: "") + notes
+  if with_why { cells.push(why(row)) }
+  cells
 }
 
 // Returns the eight cells that both formats start with.
@@ -92,6 +108,16 @@ fn branches(stakes: Stakes) -> Text {
   if stakes.left is not none { parts.push("left: {branch(stakes.left)}") }
   if stakes.right is not none { parts.push("right: {branch(stakes.right)}") }
   parts.join(" | ")
+}
+
+fn why(row: Row) -> Text {
+  :result(stakes) = row.outcome else return ""
+  (undone(:left, stakes.left) + undone(:right, stakes.right)).join(" | ")
+}
+
+fn undone(side: Side, given: Staked?) -> List<Text> {
+  staked = given else return []
+  staked.undone.map(attempt => "{side.name}: {attempt.label}: {attempt.reason}")
 }
 
 spec fn csv_line(cells: [Text]) -> [u8] { csv.format_row(cells, cells.size, ',') + ['\n'] }

@@ -8,7 +8,10 @@ import ./numbers { Length, Number }
 import ./pen { Distance, Extent, Pen, Plumb, Stuck }
 import ./section { Arm, Attempt, Heading, Part, Piece, Section, Side, Slant, Statement }
 
-pub data Staked { stake: Point, areas: Areas, branch: Branch }
+pub data Staked { stake: Point, areas: Areas, branch: Branch, undone: List<Undone> }
+
+// An attempt that didn't fit, and wasn't inside another that didn't.
+pub data Undone { label: Text, reason: Text }
 
 // Says why there's no stake.
 pub data Halt { reason: Text }
@@ -29,6 +32,7 @@ type Run {
   pen: Pen,
   variables: List<Number>,
   branch: Branch = Branch.new(),
+  undone: List<Undone> = [],
   steps: Size = 0,
 }
 
@@ -101,6 +105,7 @@ pub fn stake_side(section: Section, station: Number, side: Side, ground: Profile
     stake: if side is :left { Point { ..end, offset: -end.offset } } else { end },
     areas: areas.between(run.pen.ground, run.pen.outline),
     branch: run.branch,
+    undone: run.undone,
   }
 }
 
@@ -169,6 +174,7 @@ fn Run.first_fit(edit self, attempts: [Attempt], fallback: Arm?) {
   for i, attempt in attempts {
     @attempt(attempt) catch Misfit(unfit) {
       if i == attempts.size - 1 and fallback is none { fail unfit }
+      @undone.push(Undone { label: attempt.label, reason: unfit.reason })
       continue
     }
 
@@ -180,8 +186,8 @@ fn Run.first_fit(edit self, attempts: [Attempt], fallback: Arm?) {
 
 // The attempt is made in a run of its own, so one that fails changes nothing here but the steps.
 fn Run.attempt(edit self, attempt: Attempt) {
-  // The branch isn't copied, since a loop of attempts would copy a longer one on each pass.
-  var trial = Run { ..self, branch: Branch.new() }
+  // Its branch and its list start empty, or a loop of attempts would copy more on each pass.
+  var trial = Run { ..self, branch: Branch.new(), undone: [] }
   trial.block(attempt.body) catch e {
     @steps = trial.steps
     fail e
@@ -196,6 +202,7 @@ fn Run.attempt(edit self, attempt: Attempt) {
   @variables = take trial.variables
   @branch.enter(attempt.label)
   @branch.append(trial.branch)
+  @undone.append(take trial.undone)
 }
 
 fn Run.perform(edit self, statement: Statement) {

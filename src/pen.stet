@@ -18,7 +18,8 @@ pub table Plumb | sign: Int {
 pub type Stuck = left_survey | crossed(right_of_way: Distance) | away_from_ground | out_of_range
 
 pub type Pen {
-  pub readonly ground: Profile,
+  // It's shared, since each attempt of a `try` copies the pen.
+  pub readonly ground: Frozen<Profile>,
   pub readonly at: Point,
 
   // How far the pen is below the ground. It's exactly 0 after a meeting, however `at` was rounded.
@@ -49,7 +50,7 @@ pub fn Pen.at_center(take ground: Profile) -> Pen? {
 
   if not ground.covers(0) { return none }
   at = ground.point_at(0)
-  Pen { ground, at, depth: 0, outline: [at] }
+  Pen { ground: Frozen.of(ground), at, depth: 0, outline: [at] }
 }
 
 // Starts the outline at this height on the center line.

@@ -82,6 +82,11 @@ pub fn Pen.draw(edit self, gradient: Gradient, extent: Extent) {
   claim never panics
   claim if succeeds { is_fixed_end(Ray { start: old @at, gradient }, extent, @at) }
 
+  // It's only stopped by the nearer of the right of way and the edge, and only if it would pass it.
+  spec end = target(old @at, gradient, extent).offset
+  claim if fails Stuck.crossed(boundary) { @is_stopped_by(boundary) and end > boundary }
+  claim if fails Stuck.left_survey { @is_edge_nearer() and end > @ground.right_edge() }
+
   @move_to(@point_of(target(@at, gradient, extent)))
 }
 
@@ -95,6 +100,14 @@ pub fn Pen.seek(edit self, gradient: Gradient, limit: Extent?) {
   claim is_clear_before(@ground, Ray { start: old @at, gradient }, @at.offset)
   claim if fails Stuck.left_survey {
     is_clear_before(@ground, Ray { start: old @at, gradient }, @ground.right_edge() + 1)
+  }
+
+  // It only crosses the right of way if neither the ground nor its limit would end it by then.
+  claim if fails Stuck.left_survey { @is_edge_nearer() }
+  claim if fails Stuck.crossed(boundary) {
+    @is_stopped_by(boundary)
+      and is_clear_before(@ground, Ray { start: old @at, gradient }, boundary + 1)
+      and (if limit is some(extent) { target(old @at, gradient, extent).offset > boundary })
   }
 
   claim if fails {
@@ -229,6 +242,19 @@ pub spec fn can_reach(gradient: Gradient, extent: Extent) -> Bool {
 // The offset is no further out than the right of way, if there is one.
 pub spec fn is_within(right_of_way: Distance?, offset: Int) -> Bool {
   right_of_way is not some(boundary) or offset <= boundary
+}
+
+// A right of way is never lifted, or moved further out.
+pub spec fn is_no_wider(later: Distance?, earlier: Distance?) -> Bool {
+  earlier is not some(boundary) or later is some(nearest) and nearest <= boundary
+}
+
+spec fn Pen.is_stopped_by(self, boundary: Distance) -> Bool {
+  @right_of_way == boundary and boundary <= @ground.right_edge()
+}
+
+spec fn Pen.is_edge_nearer(self) -> Bool {
+  @right_of_way is not some(boundary) or @ground.right_edge() < boundary
 }
 
 // An outline starts on the center line, never turns back, and stays within the survey.

@@ -69,6 +69,18 @@ pub fn stake_side(section: Section, station: Number, side: Side, ground: Profile
     }
   }
 
+  // Neither the stake nor any corner before it is beyond the right of way.
+  claim if succeeds {
+    any Run.block(run, statements) returned _ {
+      statements == section.statements
+        and pen.is_within(run.pen.right_of_way, result.stake.offset.abs())
+        and any areas.between(_, outline) returned measured {
+          result.areas == measured
+            and every corner in outline { pen.is_within(run.pen.right_of_way, corner.offset) }
+        }
+    }
+  }
+
   // Only a piece draws anything, and it does so over this side's ground.
   claim never uses Pen.draw except [Run.draw]
   claim never uses Pen.seek except [Run.draw]
@@ -121,6 +133,7 @@ fn Run.block(edit self, statements: [Statement]) {
   max_depth 500
   claim @steps >= old @steps
   claim (old @branch).labels().is_prefix_of(@branch.labels())
+  claim pen.is_no_wider(@pen.right_of_way, old @pen.right_of_way)
   claim before Run.draw(run, _) {
     run.station == old @station and run.pen.ground == old @pen.ground
   }
@@ -151,6 +164,7 @@ fn Run.take_step(edit self, line: Int) {
 fn Run.try_arm(edit self, arm: Arm) -> Bool {
   claim @steps >= old @steps
   claim (old @branch).labels().is_prefix_of(@branch.labels())
+  claim pen.is_no_wider(@pen.right_of_way, old @pen.right_of_way)
   claim if succeeds {
     result == (arm.condition is not some(condition) or (old self).place().holds(condition))
   }
@@ -208,12 +222,20 @@ fn Run.attempt(edit self, attempt: Attempt) {
 fn Run.perform(edit self, statement: Statement) {
   claim @steps >= old @steps
   claim (old @branch).labels().is_prefix_of(@branch.labels())
+  claim pen.is_no_wider(@pen.right_of_way, old @pen.right_of_way)
 
   // The outline starts on the center line, at the height that was written.
   claim if succeeds and statement.action is :center(height) {
     @pen.outline == [@pen.at]
       and @pen.at.offset == 0
       and millionths((old self).place(), height) == @pen.at.height
+  }
+
+  // A right of way takes effect where it was written, unless there's a nearer one already.
+  claim if succeeds and statement.action is :right_of_way(distance) {
+    millionths((old self).place(), distance) is some(boundary)
+      and @pen.right_of_way is some(nearest)
+      and nearest == min(boundary, (old @pen.right_of_way) else boundary)
   }
 
   // A piece is drawn as it was written, from where the last one ended.

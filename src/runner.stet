@@ -81,6 +81,9 @@ pub fn stake_side(section: Section, station: Number, side: Side, ground: Profile
     }
   }
 
+  // No `try` hides a mistake, however deep it is.
+  claim if has_met_mistake() { fails }
+
   // Only a piece draws anything, and it does so over this side's ground.
   claim never uses Pen.draw except [Run.draw]
   claim never uses Pen.seek except [Run.draw]
@@ -134,6 +137,7 @@ fn Run.block(edit self, statements: [Statement]) {
   claim @steps >= old @steps
   claim (old @branch).labels().is_prefix_of(@branch.labels())
   claim pen.is_no_wider(@pen.right_of_way, old @pen.right_of_way)
+  claim if has_met_mistake() { fails Halt }
   claim before Run.draw(run, _) {
     run.station == old @station and run.pen.ground == old @pen.ground
   }
@@ -165,6 +169,7 @@ fn Run.try_arm(edit self, arm: Arm) -> Bool {
   claim @steps >= old @steps
   claim (old @branch).labels().is_prefix_of(@branch.labels())
   claim pen.is_no_wider(@pen.right_of_way, old @pen.right_of_way)
+  claim if has_met_mistake() { fails Halt }
   claim if succeeds {
     result == (arm.condition is not some(condition) or (old self).place().holds(condition))
   }
@@ -185,7 +190,32 @@ fn Run.try_arm(edit self, arm: Arm) -> Bool {
 
 // Keeps the first attempt that fits. If none does, it runs the fallback, or fails as the last did.
 fn Run.first_fit(edit self, attempts: [Attempt], fallback: Arm?) {
+  claim @steps >= old @steps
+  claim (old @branch).labels().is_prefix_of(@branch.labels())
+  claim pen.is_no_wider(@pen.right_of_way, old @pen.right_of_way)
+  claim if has_met_mistake() { fails Halt }
+
+  // Each attempt before the one that's kept, or before the fallback, was made and didn't fit.
+  claim if succeeds and not attempts.is_empty() {
+    any kept in 0..=attempts.size {
+      are_undone(attempts, kept)
+        and if kept < attempts.size {
+          goes_on_with(old @branch, attempts[kept].label, @branch)
+            and any Run.attempt(ended, made) returned _ {
+              made == attempts[kept] and identical(self, ended)
+            }
+        } else {
+          fallback is some(arm)
+            and any Run.try_arm(ended, made) returned _ { made == arm and identical(self, ended) }
+        }
+    }
+  }
+
   for i, attempt in attempts {
+    invariant are_undone(attempts, i)
+    invariant identical(self, Run { ..old self, steps: @steps, undone: @undone })
+    invariant i == 0 or i < attempts.size or fallback is not none
+
     @attempt(attempt) catch Misfit(unfit) {
       if i == attempts.size - 1 and fallback is none { fail unfit }
       @undone.push(Undone { label: attempt.label, reason: unfit.reason })
@@ -200,6 +230,31 @@ fn Run.first_fit(edit self, attempts: [Attempt], fallback: Arm?) {
 
 // The attempt is made in a run of its own, so one that fails changes nothing here but the steps.
 fn Run.attempt(edit self, attempt: Attempt) {
+  claim @steps >= old @steps
+  claim (old @branch).labels().is_prefix_of(@branch.labels())
+  claim pen.is_no_wider(@pen.right_of_way, old @pen.right_of_way)
+  claim if has_met_mistake() { fails Halt }
+  claim if fails { identical(self, Run { ..old self, steps: @steps }) }
+
+  // One that's kept ends on the ground, and the section goes on from all that its statements left.
+  claim if succeeds {
+    @pen.depth == 0
+      and any Run.block(ended, body) returned _ {
+        body == attempt.body
+          and identical(@pen, ended.pen)
+          and @variables == ended.variables
+          and @steps == ended.steps
+          and @branch.labels()
+            == (old @branch).labels() + [attempt.label.bytes] + ended.branch.labels()
+      }
+  }
+
+  // It only doesn't fit if one of its statements didn't, or if they ended off the ground.
+  claim if fails Misfit {
+    (any Run.block(_, body) failed Misfit(_) { body == attempt.body })
+      or any Run.block(ended, body) returned _ { body == attempt.body and ended.pen.depth != 0 }
+  }
+
   // Its branch and its list start empty, or a loop of attempts would copy more on each pass.
   var trial = Run { ..self, branch: Branch.new(), undone: [] }
   trial.block(attempt.body) catch e {
@@ -223,6 +278,7 @@ fn Run.perform(edit self, statement: Statement) {
   claim @steps >= old @steps
   claim (old @branch).labels().is_prefix_of(@branch.labels())
   claim pen.is_no_wider(@pen.right_of_way, old @pen.right_of_way)
+  claim if has_met_mistake() { fails Halt }
 
   // The outline starts on the center line, at the height that was written.
   claim if succeeds and statement.action is :center(height) {
@@ -371,6 +427,27 @@ fn Run.describe(self, stuck: Stuck, piece: Piece) -> Text {
 }
 
 fn Run.offset_text(self, distance: Length) -> Text { numbers.rounded_text(distance * @side.sign) }
+
+// Some statement that was run had a bad number, went too deep or too high, or was a step too many.
+spec fn has_met_mistake() -> Bool {
+  Run.perform failed formula.Fault(_)
+    or Run.perform failed BadNumber(_)
+    or Run.perform failed TooDeep(_)
+    or Run.draw failed Stuck.out_of_range
+    or Run.take_step failed _
+}
+
+// The first so many attempts were all made, and didn't fit.
+spec fn are_undone(attempts: [Attempt], count: Int) -> Bool {
+  every i in 0..count {
+    any Run.attempt(_, made) failed Misfit(_) { made == attempts[i] }
+  }
+}
+
+// The later branch is the earlier one, then this label, and then any others.
+spec fn goes_on_with(earlier: Branch, label: Str, later: Branch) -> Bool {
+  (earlier.labels() + [label.bytes]).is_prefix_of(later.labels())
+}
 
 // `outward` is the ground as it's seen from the center line, looking to this side.
 pub spec fn faces(ground: Profile, side: Side, outward: Profile) -> Bool {

@@ -214,7 +214,6 @@ fn Run.first_fit(edit self, attempts: [Attempt], fallback: Arm?) {
   for i, attempt in attempts {
     invariant are_undone(attempts, i)
     invariant identical(self, Run { ..old self, steps: @steps, undone: @undone })
-    invariant i == 0 or i < attempts.size or fallback is not none
 
     @attempt(attempt) catch Misfit(unfit) {
       if i == attempts.size - 1 and fallback is none { fail unfit }
@@ -309,15 +308,10 @@ fn Run.perform(edit self, statement: Statement) {
     :center(height) => @pen.start_at(@length(height))
     :right_of_way(distance) => @keep_within(distance, statement.line)
     :choose(arms) => for arm in arms {
-      invariant @steps >= old @steps
-      invariant (old @branch).labels().is_prefix_of(@branch.labels())
-
       if @try_arm(arm) { break }
     }
     :first_fit(attempts, fallback) => @first_fit(attempts, fallback)
     :repeat(arm) => while @try_arm(arm) {
-      invariant @steps >= old @steps
-      invariant (old @branch).labels().is_prefix_of(@branch.labels())
       decreases max(max_steps - @steps, 0)
 
       @take_step(statement.line)

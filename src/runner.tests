@@ -451,6 +451,26 @@ test "odd pieces give a stake or a reason, and never panic" (
   }
 }
 
+test "a right of way changes no stake that's within it, and allows none beyond it" (
+  pieces: List<OddPiece>,
+  side: Side,
+) {
+  ground = profile([(-900, 3), (0, 0.5), (0.333333, -1), (0.333334, 7), (900, 0)])
+  body = pieces.map(piece => piece.source()).join("; ")
+  ending = `try { wall up until ground } else { wall down until ground }`
+  free = "center height 2; {body}; {ending}"
+  staked = stake_side(parser.parse(free), 0, side, ground) catch Halt(_) { return }
+
+  reach = staked.stake.offset.abs()
+  fenced = "center height 2; right of way @; {body}; {ending}"
+  expect outcome(fenced.replace("@", Number.units(reach).text()), ground, side)
+    == outcome(free, ground, side)
+  if reach > 0 {
+    expect outcome(fenced.replace("@", Number.units(reach - 1).text()), ground, side)
+      .contains("crosses the right of way")
+  }
+}
+
 const example: [u8] = embed "../examples/hillside.section"
 
 test "a damaged section is refused or run, without a panic" (

@@ -50,6 +50,19 @@ printf 'station,offset,height\n0,-9,-1\n0,9,-1\n1000000,-9,-1\n1000000,9,-1\n' >
 awk -F, 'NR > 1 && ($1 != NR - 2 || $5 != 6) { failed = 1 } END { exit failed || NR != 1000002 }' \
   rows.csv || { echo "wrong rows for 1,000 km"; exit 1; }
 
+# The same again, where every side undoes two attempts and builds a wall.
+cat > walled.section <<'END'
+center height 0
+right of way 5
+lane out 4
+try { slope down at 4h:1v } else try { slope down at 2h:1v } else as wall { wall down until ground }
+END
+"$PROGRAM" walled.section level.csv --every 1 --csv --why |
+  awk -F, '
+    NR > 1 && ($1 != NR - 2 || $5 != 4 || $10 != "wall" || split($12, undone, "|") != 4) { failed = 1 }
+    END { exit failed || NR != 1000002 }
+  ' || { echo "wrong rows for 1,000 km of wall"; exit 1; }
+
 # A crew mustn't take a part of the list for all of it.
 if [ -w /dev/full ]; then
   code=0

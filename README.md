@@ -81,6 +81,7 @@ A piece is `KIND out|up|down [SIZE] [at SLANT] [until ground]`.
 
 A statement ends at a new line or a `;`, and `#` starts a comment. The printed branch lists each arm
 and loop pass that was entered, by its condition, or by a label if `as label` comes before its `{`.
+It lists a kept attempt too.
 
 - **Numbers** (N) have `+ - * /`, parentheses, `min(…)` and `max(…)`. `along(station: N, …)` varies
   evenly from each of its stations to the next. `station` is the location. `distance` (from the
@@ -145,12 +146,22 @@ These are proved:
   has its size. A `slope`, a `shelf` or a piece that says `until ground` ends at the ground or at its
   size, and goes past neither. A touch is a meeting. A sloping one is only said to leave the survey
   if it meets the ground nowhere ahead in that profile.
+- **Right of way.** A `right of way` takes effect at its distance, unless there's a nearer one, and
+  is only lifted by undoing an attempt that it's in. No piece of a result goes beyond it, and nor does
+  the stake. A level or sloping piece is only stopped by it if neither its size nor the ground would
+  end it by then, and if the survey's edge isn't nearer.
+- **Fallbacks.** An attempt that isn't kept changes nothing but the count of steps and the list for
+  `--why`. One that's kept ends on the ground, and the section goes on from its pieces, variables,
+  labels and right of way. A later attempt or the last `else` is only used if each earlier attempt was
+  made, and had a statement that didn't fit or ended off the ground. A side has no stake if a
+  statement in any attempt, kept or not, fails for its arithmetic, a bad size, slant or right of way,
+  a height out of range, or the limits on steps and nesting.
 - **Areas.** Cut and fill are measured separately, along the pieces from the center line to the
   stake. Each lies between a lower and an upper sum of slices a millionth wide, with two millionths
   of depth allowed for rounding. For a cutting 30 wide and 10 deep, they are within 0.001.
 - **Branch.** An arm is run only if its condition holds, and its label is then recorded. One that
-  isn't run records nothing, and no label is dropped while the section runs. The row has those
-  labels.
+  isn't run records nothing, and no label is dropped, except with an undone attempt. The row has
+  those labels.
 - **Output.** The CSV is the headings and one record for each row. In both formats each number is in
   its own column, to the nearest thousandth, a station is exact, and a reason comes with no stakes.
   Unless output was lost, the exit code is then 1 if any row has a reason, and 0 if none has. A bad
@@ -161,7 +172,7 @@ These are proved:
 over the rounded ground. Each piece's end is rounded to a millionth, and a blended height can be off
 by a millionth. So a slope that would only just touch a peak can miss it, and go on to a meeting much
 further out, and one that would only just miss it can stop there. A millionth can also decide `cut`,
-`fill` or `grounded`, and so the branch. NOTES.md has examples.
+`fill` or `grounded`, or whether an attempt fits, and so the branch. NOTES.md has examples.
 
 These are only tested:
 
@@ -170,12 +181,14 @@ These are only tested:
 - The values of formulas and conditions, what they see of the pen, and which statements run in what
   order. So it's also only tested that nothing but pieces moves the pen once the center is placed,
   and that a section which should give a stake does give one.
-- The wording of the branch, the reasons and the headings.
+- That each of the listed ways not to fit does lead to the next attempt, that an attempt starts from
+  where its `try` did, and which reason a `try` with no `else` gives.
+- The wording of the branch, the reasons and the headings, and what `--why` lists.
 - The table's last column for a result, and laying the table's cells out as lines.
 - That nothing else panics, and that reading the files ends.
 
-The tests compare whole locations, generated statements and the printed table with independent models,
-try odd and damaged input, and run 100 km of road through the built program.
+The tests compare whole locations, generated statements and fallbacks, and the printed table with
+independent models, try odd and damaged input, and run 100 km of road through the built program.
 
 These are checked at run time: a profile's offsets and a survey's stations increase, and a parsed
 `slope` or `shelf` is marked as seeking the ground. The limits on steps and nesting are too.

@@ -2,9 +2,10 @@
 
 ## Open questions about the spec
 
-- **What if one piece both crosses the right of way and reaches a height beyond 1,000,000?** The first
-  lets a `try` fall back, and the second is a mistake. We say that it crosses, since a piece that
-  leaves the survey is also reported for that and not for its height.
+- **What if `--setback` would put a stake beyond the right of way, or beyond the survey?** Moving it
+  there would break rule 7 or rule 2, and moving it less would break rule 10. So the location gets a
+  reason and no stakes, though it has a result without the option. A `try` doesn't fall back to make
+  room, which would break rule 11. If crews may stake outside the right of way, rule 7 has to change.
 
 ## Rules that must always hold
 
@@ -17,6 +18,8 @@
 7. No piece of a result, and no stake, lies beyond the right of way.
 8. An undone attempt leaves no trace in the stakes, the areas or the branch.
 9. A fallback is used only when every earlier attempt doesn't fit, and never hides a mistake.
+10. Every stake that's printed is exactly the setback further out than the edge of the earthworks.
+11. A setback changes no result's areas or branch.
 
 ## Other rules
 
@@ -37,10 +40,15 @@
 - A point that's within half a millionth of the ground is `grounded`.
 - If rounding the end of a slope with a size takes it through the ground, it has met the ground there.
 - A piece that seeks the ground and starts on it has no length.
-- Pieces may follow a meeting, as for a ditch at the toe of a fill. The stake is at the very end.
+- Pieces may follow a meeting, as for a ditch at the toe of a fill. The edge of the earthworks is at
+  the very end.
 - A meeting at the survey's outermost point counts. A fixed piece that goes beyond it gives a reason.
-- A piece that would pass both the right of way and the survey's edge is reported for the nearer, and
-  for the right of way if they're at the same offset.
+- A piece or a setback that would pass both the right of way and the survey's edge is reported for
+  the nearer, and for the right of way if they're at the same offset.
+- A piece that both crosses the right of way and reaches a height beyond 1,000,000 is reported as
+  crossing, so a `try` falls back. One that leaves the survey is also reported for that.
+- A setback may end exactly on the right of way, or on the survey's outermost point. The right of way
+  is the one that the side ends with, even if it was run after the last piece.
 - A right of way outlasts the block or part that it's in, unless that's in an attempt that's undone.
 - `try` is a reserved word, but `of` and `way` aren't.
 - An attempt's default label has its position in its `try`, counting those that have labels too.

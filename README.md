@@ -21,12 +21,27 @@ stakeout: no stakes at 1 of 4 locations
 | `--from S`, `--to S` | Where `--every` starts and ends. They default to the survey's ends. |
 | `--at S` | Stake at this station too. It can be repeated. |
 | `--max-gap D` | Don't blend the ground between profiles that are more than D apart. |
+| `--setback D` | Put each stake D further out than the edge of the earthworks. |
 | `--side left`, `--side right` | Do one side alone. The areas are then that side's. |
 | `--csv` | Print CSV in place of a table. |
 | `--why` | Add a last column, which says why each undone attempt didn't fit. |
 
 With neither `--every` nor `--at`, it does each surveyed station. It exits with 0 if every location
 has a result, 1 if any has a reason, and 2 if a file or an option is wrong.
+
+### Setting the stakes back
+
+A stake at the very edge of a cut or a fill is soon knocked out. `--setback D` moves each one D further
+from the center line, measured level, and prints its new offset and the ground's height there. One
+whose section ends on the center line moves toward its own side. A setback isn't a piece, so a result
+has the same areas, branch and `--why` as without it.
+
+A stake still has to be within the right of way and the survey. If there's no room for the whole
+setback, the location gets a reason, and no `try` falls back to make room:
+
+```
+left: the setback crosses the right of way at offset -14.000
+```
 
 ## The survey
 
@@ -55,7 +70,8 @@ if cut {
 ```
 
 A section runs once for each side, outward from the center line. Each piece starts where the last
-one ended, and the stake goes where the last piece ends, which has to be on the ground.
+one ended. The last one has to end on the ground, at the edge of the earthworks, and the stake goes
+there unless it's set back.
 
 A piece is `KIND out|up|down [SIZE] [at SLANT] [until ground]`.
 
@@ -157,8 +173,8 @@ These are proved:
   statement in any attempt, kept or not, fails for its arithmetic, a bad size, slant or right of way,
   a height out of range, or the limits on steps and nesting.
 - **Areas.** Cut and fill are measured separately, along the pieces from the center line to the
-  stake. Each lies between a lower and an upper sum of slices a millionth wide, with two millionths
-  of depth allowed for rounding. For a cutting 30 wide and 10 deep, they are within 0.001.
+  end of the last. Each lies between a lower and an upper sum of slices a millionth wide, with two
+  millionths of depth allowed for rounding. For a cutting 30 wide and 10 deep, they are within 0.001.
 - **Branch.** An arm is run only if its condition holds, and its label is then recorded. One that
   isn't run records nothing, and no label is dropped, except with an undone attempt. The row has
   those labels.

@@ -5,7 +5,7 @@ import cli
 import io
 import scan
 import system
-import ./numbers { Number }
+import ./numbers { Gap, Number }
 import ./parser
 import ./report
 import ./section { Section, Side }
@@ -24,6 +24,7 @@ data Options {
   to: Number?,        // where --every ends (the last surveyed station by default)
   at: List<Number>,   // stake at this station too
   max_gap: Gap?,      // don't blend the ground between profiles that are further apart
+  setback: Gap = 0,   // put each stake this much further out than the edge of the earthworks
   side: Side?,        // do only this side
   csv: Bool,          // print CSV in place of a table
   why: Bool,          // add a column that says why each undone attempt didn't fit
@@ -37,11 +38,11 @@ Options is cli.Cli {
   to as "--to STATION",
   at as "--at STATION",
   max_gap as "--max-gap DISTANCE",
+  setback as "--setback DISTANCE",
   side as "--side"
 }
 
 type Step = Number where it > 0, "has to be more than 0"
-type Gap = Number where it >= 0, "can't be negative"
 
 data BadInput { message: Text }
 
@@ -116,6 +117,7 @@ fn run(options: Options) -> u8 {
     any Job.rows(job, list) returned rows {
       job.max_gap == options.max_gap
         and job.only == options.side
+        and job.setback == options.setback
         and options.asks_for_just(job.survey, list)
         and io.printed()
           == (if options.csv {
@@ -140,6 +142,7 @@ fn run(options: Options) -> u8 {
     survey: read_survey(options.survey),
     max_gap: options.max_gap,
     only: options.side,
+    setback: options.setback,
   }
 
   rows = job.rows(requested_stations(options, job.survey))

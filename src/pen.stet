@@ -1,7 +1,7 @@
 // Draws one side of a section, piece by piece, from the center line to the right.
 import ./ground { Point, Profile, is_on_ground }
 import ./meeting { Gradient, Ray, is_clear_before, is_on_ray }
-import ./numbers { Length }
+import ./numbers { Gap, Length }
 
 part proofs/pen
 
@@ -172,6 +172,18 @@ pub fn Pen.seek_plumb(edit self, way: Plumb, limit: Distance?) {
 
   if to_ground < 0 { fail Stuck.away_from_ground }
   @land(@ground.point_at(@at.offset))
+}
+
+// Returns where the stake goes, which is on the ground and this much further out. It draws nothing.
+pub fn Pen.stake(self, setback: Gap) -> Point {
+  proved require @depth == 0
+
+  // On a cliff, the meeting's height may be far from the ground's at its rounded offset.
+  if setback == 0 { return @at }
+
+  boundary = @boundary()
+  if setback.units > boundary.offset - @at.offset { fail boundary.stuck }
+  @ground.point_at(@at.offset + setback.units)
 }
 
 // Returns the right of way, unless the survey's edge is nearer.

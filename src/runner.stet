@@ -4,7 +4,7 @@ import ./formula { Formula, Place }
 import ./branch { Branch }
 import ./ground { Point, Profile, is_on_ground }
 import ./meeting { Gradient, Ray }
-import ./numbers { Length, Number }
+import ./numbers { Gap, Length, Number }
 import ./pen { Distance, Extent, Pen, Plumb, Stuck }
 import ./section { Arm, Attempt, Heading, Part, Piece, Section, Side, Slant, Statement }
 
@@ -36,8 +36,13 @@ type Run {
   steps: Size = 0,
 }
 
-pub fn stake_side(section: Section, station: Number, side: Side, ground: Profile) -> Staked
-    fails Halt {
+pub fn stake_side(
+  section: Section,
+  station: Number,
+  side: Side,
+  ground: Profile,
+  setback: Gap = 0,
+) -> Staked fails Halt {
   // No stake is invented.
   claim if succeeds {
     ground.covers(result.stake.offset) and is_on_ground(ground, result.stake)
@@ -47,14 +52,21 @@ pub fn stake_side(section: Section, station: Number, side: Side, ground: Profile
   claim if succeeds and side is :left { result.stake.offset <= 0 }
   claim if succeeds and side is :right { result.stake.offset >= 0 }
 
-  // The areas are those of an outline from the center line to the stake, over this side's ground.
+  // The areas are those of an outline from the center line, over this side's ground. The stake is
+  // exactly the setback further out than its end, and with no setback it's that very point.
   claim if succeeds {
     any areas.between(outward, outline) returned measured {
       result.areas == measured
         and faces(ground, side, outward)
         and pen.is_outline(outward, outline)
-        and outline[outline.size - 1].offset == result.stake.offset.abs()
-        and outline[outline.size - 1].height == result.stake.height
+        and outline[outline.size - 1].offset + setback.units == result.stake.offset.abs()
+        and is_on_ground(outward, outline[outline.size - 1])
+        and result.stake.height
+          == if setback == 0 {
+            outline[outline.size - 1].height
+          } else {
+            outward.height_at(result.stake.offset.abs())
+          }
     }
   }
 
@@ -115,9 +127,13 @@ pub fn stake_side(section: Section, station: Number, side: Side, ground: Profile
     fail Halt { reason: "the section ends {gap_text(run.pen.depth)}" }
   }
 
-  end = run.pen.at
+  // The section is over, so no `try` falls back to make room for the setback.
+  stake = run.pen.stake(setback) catch Stuck(stuck) {
+    fail Halt { reason: run.describe(stuck, "setback", seeks: false) }
+  }
+
   Staked {
-    stake: if side is :left { Point { ..end, offset: -end.offset } } else { end },
+    stake: if side is :left { Point { ..stake, offset: -stake.offset } } else { stake },
     areas: areas.between(run.pen.ground, run.pen.outline),
     branch: run.branch,
     undone: run.undone,
@@ -320,7 +336,7 @@ fn Run.perform(edit self, statement: Statement) {
     :only(side, body) => if side == @side { @block(body) }
     :refuse(reason) => fail misfit(statement.line, reason)
     :piece(piece) => @draw(piece) catch Stuck(stuck) {
-      reason = @describe(stuck, piece)
+      reason = @describe(stuck, piece.kind.name, piece.seeks)
       match stuck {
         :left_survey | :crossed(_) | :away_from_ground => fail misfit(statement.line, reason)
         :out_of_range => fail halt(statement.line, reason)
@@ -407,11 +423,10 @@ fn Run.gradient(self, heading: Heading, slant: Slant?) -> Gradient {
   Gradient { run, rise: if heading is :down { -rise } else { rise } }
 }
 
-fn Run.describe(self, stuck: Stuck, piece: Piece) -> Text {
-  name = piece.kind.name
+fn Run.describe(self, stuck: Stuck, name: Str, seeks: Bool) -> Text {
   edge = @offset_text(@pen.ground.right_edge())
   match stuck {
-    :left_survey if piece.seeks =>
+    :left_survey if seeks =>
       "the {name} leaves the survey at offset {edge} before it meets the ground"
     :left_survey => "the {name} leaves the survey at offset {edge}"
     :crossed(boundary) => "the {name} crosses the right of way at offset {@offset_text(boundary)}"

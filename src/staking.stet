@@ -1,13 +1,19 @@
 // Gives each location a result or a reason.
 import ./areas { Areas }
 import ./ground { Profile, is_on_ground }
-import ./numbers { Number }
+import ./numbers { Gap, Number }
 import ./runner { Halt, Staked }
 import ./section { Section, Side }
 import ./survey { Source, Survey, Terrain }
 
 // If `only` names a side, the other is left out.
-pub data Job { section: Section, survey: Survey, max_gap: Number? = none, only: Side? = none }
+pub data Job {
+  section: Section,
+  survey: Survey,
+  max_gap: Number? = none,
+  only: Side? = none,
+  setback: Gap = 0,
+}
 
 pub data Row { station: Number, outcome: Outcome }
 pub type Outcome = result(Stakes) | reason(Text)
@@ -71,7 +77,7 @@ type Attempt = done(Staked?) | halted(Text)
 fn Job.attempt(self, station: Number, side: Side, terrain: Terrain) -> Attempt {
   if @only is some(wanted) and wanted != side { return :done(none) }
 
-  staked = runner.stake_side(@section, station, side, terrain.profile) catch Halt(halt) {
+  staked = runner.stake_side(@section, station, side, terrain.profile, @setback) catch Halt(halt) {
     return :halted(halt.reason)
   }
 
@@ -109,7 +115,7 @@ pub spec fn Job.is_outcome(self, station: Number, outcome: Outcome) -> Bool {
 // The stake, the areas and the branch all come from one run of the section on that side.
 spec fn Job.is_side(self, station: Number, side: Side, ground: Profile, given: Staked?) -> Bool {
   if @only is some(wanted) and wanted != side { return given is none }
-  if runner.stake_side(@section, station, side, ground) returns staked {
+  if runner.stake_side(@section, station, side, ground, @setback) returns staked {
     given == staked
   } else {
     false
@@ -117,5 +123,6 @@ spec fn Job.is_side(self, station: Number, side: Side, ground: Profile, given: S
 }
 
 spec fn Job.halts(self, station: Number, side: Side, ground: Profile) -> Bool {
-  (@only is none or @only == side) and runner.stake_side(@section, station, side, ground) fails Halt
+  (@only is none or @only == side)
+    and runner.stake_side(@section, station, side, ground, @setback) fails Halt
 }

@@ -1,5 +1,5 @@
-// Checks generated attempts and rights of way against a model that's written from their rules.
-// The road is above level ground, and every corner is at a whole offset and height.
+// Checks generated attempts, rights of way and setbacks against a model that's written from their
+// rules. The road is above level ground, and every corner is at a whole offset and height.
 import ./areas
 import ./helpers { profile }
 import ./numbers
@@ -81,7 +81,7 @@ data Model {
 
 fn Model.offset(self, distance: Int) -> Text { "{distance * @sign}.000" }
 
-fn Model.draw(edit self, kind: Str, across: Int, height: Int) {
+fn Model.reach(self, kind: Str, across: Int) -> Int {
   end = @distance + across
   if @boundaries.min() is some(nearest) and end > nearest and not (survey_edge < nearest) {
     fail Stop { reason: "the {kind} crosses the right of way at offset {@offset(nearest)}" }
@@ -92,6 +92,11 @@ fn Model.draw(edit self, kind: Str, across: Int, height: Int) {
     fail Stop { reason: "the {kind} leaves the survey at offset {@offset(survey_edge)}{ending}" }
   }
 
+  end
+}
+
+fn Model.draw(edit self, kind: Str, across: Int, height: Int) {
+  end = @reach(kind, across)
   @fill += F64(across * (@height + height)) / 2.0
   @distance = end
   @height = height
@@ -153,17 +158,21 @@ fn Model.branch(self) -> Text {
     .join("; ")
 }
 
-fn modeled(steps: [Step], side: Side) -> List<Text> {
+fn modeled(steps: [Step], side: Side, setback: Int = 0) -> List<Text> {
   var model = Model { sign: if side is :left { -1 } else { 1 } }
   model.follow(steps, 0) catch Stop(stop) { return ["line 1: {stop.reason}"] }
-  [model.offset(model.distance), model.fill.to_fixed(3), model.branch()] + model.undone
+  stake = model.reach("setback", setback) catch Stop(stop) { return [stop.reason] }
+  [model.offset(stake), model.fill.to_fixed(3), model.branch()] + model.undone
 }
 
-fn actual(steps: [Step], side: Side) -> List<Text> {
+fn actual(steps: [Step], side: Side, setback: Size = 0) -> List<Text> {
   opening = "let width = 1; let count0 = 0; let count1 = 0; let count2 = 0; center height 2"
   section = parser.parse("{opening}; {source_of(steps, 0)}; wall down until ground")
   ground = profile([(-numbers.Number(survey_edge), 0), (numbers.Number(survey_edge), 0)])
-  staked = runner.stake_side(section, 0, side, ground) catch Halt(halt) { return [halt.reason] }
+  staked = runner.stake_side(section, 0, side, ground, numbers.Number(setback)) catch Halt(halt) {
+    return [halt.reason]
+  }
+
   [numbers.rounded_text(staked.stake.offset), areas.text(staked.areas.fill), staked.branch.text()]
     + staked.undone.map(undone => "{undone.label}: {undone.reason}")
 }
@@ -185,4 +194,20 @@ test "a `try` and what follows it match the model" (
     :lane,
   ]
   expect actual(steps, side) == modeled(steps, side)
+}
+
+// A right of way may be in an attempt that's kept, in one that's undone, or after the last piece.
+test "a setback after a `try` matches the model" (
+  attempts: Attempts,
+  fallback: Steps,
+  boundary: Boundary,
+  side: Side,
+) {
+  steps: List<Step> = [
+    :first_fit(attempts, fallback),
+    :right_of_way(each(boundary, survey_edge + 1)),
+  ]
+  for setback in 1..=survey_edge + 1 {
+    expect actual(steps, side, setback) == modeled(steps, side, setback)
+  }
 }

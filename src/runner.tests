@@ -211,6 +211,32 @@ test "a right of way can't be behind the section, negative or too large" {
     == "line 1: a size, height or slant is beyond 1,000,000"
 }
 
+// Returns the right stake to the millionth, or the reason.
+fn set_back(source: Str, ground: Profile, setback: Gap) -> Text {
+  staked = stake_side(parser.parse(source), 0, :right, ground, setback) catch Halt(e) {
+    return e.reason
+  }
+
+  "{Number.units(staked.stake.offset).text()} {Number.units(staked.stake.height).text()}"
+}
+
+test "a setback may end at the right of way or the survey's edge, and is never cut short" {
+  fenced = "center height 100; right of way 50; lane out 4"
+  free = "center height 100; lane out 4"
+  expect set_back(each(fenced, free), flat(), 46) == "50.000000 100.000000"
+
+  too_far: Gap = each(46.000001, 1_000_001, Number.units(Int.max_value()))
+  expect set_back(fenced, flat(), too_far)
+    == "the setback crosses the right of way at offset 50.000"
+  expect set_back(free, flat(), too_far) == "the setback leaves the survey at offset 50.000"
+}
+
+test "a stake on a cliff's face stays there unless it's set back" {
+  cliff = profile([(0, 0), (1, 0), (1.000001, 12), (9, 12)])
+  expect set_back("center height 9; shelf out", cliff, 0) == "1.000001 9.000000"
+  expect set_back("center height 9; shelf out", cliff, 0.000001) == "1.000002 12.000000"
+}
+
 fn branch_of(source: Str, ground: Profile, side: Side = :right) -> Text {
   stake_side(parser.parse(source), 0, side, ground).branch.text()
 }

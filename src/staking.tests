@@ -183,17 +183,24 @@ fn model_height(heights: Heights, offset: Int) -> F64 {
   F64(heights[i]) + F64(heights[i + 1] - heights[i]) * F64(offset + 16 - 4 * i) / 4.0
 }
 
+fn model_height_between(ground: [F64], offset: F64) -> F64 {
+  i = min(offset.floor().to_int() else panic("an offset is small"), ground.size - 2)
+  ground[i] + (ground[i + 1] - ground[i]) * (offset - F64(i))
+}
+
 fn is_close(millionths: Int, expected: F64) -> Bool {
   (F64(millionths) / 1e6 - expected).abs() < 0.00005
 }
 
 type Quarter = Int where 0 <= it <= 4
+type Setback = Int where 1 <= it <= 12
 
 test "a location matches the model" (
   first: Heights,
   last: Heights,
   center: Height,
   station: Quarter,
+  far: Setback,
 ) {
   var rows = "station,offset,height\n"
   for i in 0..9 {
@@ -201,10 +208,12 @@ test "a location matches the model" (
   }
 
   side: Side = each(:left, :right)
+  setback: Size = each(0, far)
   outcome = Job {
     section: parser.parse("center height {center}\n{benched_section}"),
     survey: survey_file.read(rows),
     only: side,
+    setback: Number(setback),
   }.outcome_at(Number(station))
 
   sign = if side is :left { -1 } else { 1 }
@@ -220,11 +229,21 @@ test "a location matches the model" (
     return
   }
 
+  // A stake may be on the survey's edge, so the error in the model's floats mustn't decide that.
+  reach = end.offset + F64(setback)
+  if reach > 16.000000001 {
+    expect reason(outcome) == "{side.name}: the setback leaves the survey at offset {16 * sign}.000"
+    return
+  }
+
   :result(stakes) = outcome else panic("the model found a stake, but: {reason(outcome)}")
   staked = (if side is :left { stakes.left } else { stakes.right }) else panic("no stake")
   expect staked.branch.text() == branch
-  expect is_close(staked.stake.offset, end.offset * F64(sign))
-  expect is_close(staked.stake.height, end.height)
+  expect is_close(staked.stake.offset, reach * F64(sign))
+  expect is_close(
+    staked.stake.height,
+    if setback == 0 { end.height } else { model_height_between(ground, reach) },
+  )
   expect is_close(Int(stakes.areas().cut / 1_000_000), end.cut)
   expect is_close(Int(stakes.areas().fill / 1_000_000), end.fill)
 }

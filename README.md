@@ -172,6 +172,10 @@ These are proved:
   made, and had a statement that didn't fit or ended off the ground. A side has no stake if a
   statement in any attempt, kept or not, fails for its arithmetic, a bad size, slant or right of way,
   a height out of range, or the limits on steps and nesting.
+- **Setback.** A stake is exactly the setback further out than the end of its side's last piece, at
+  the ground's height there. A location that has a result with a setback also has one without it, with
+  the same areas, branch and undone attempts. A section that ends on the ground is only refused its
+  stake if the setback would pass the right of way or the survey's edge.
 - **Areas.** Cut and fill are measured separately, along the pieces from the center line to the
   end of the last. Each lies between a lower and an upper sum of slices a millionth wide, with two
   millionths of depth allowed for rounding. For a cutting 30 wide and 10 deep, they are within 0.001.
@@ -182,7 +186,8 @@ These are proved:
   its own column, to the nearest thousandth, a station is exact, and a reason comes with no stakes.
   Unless output was lost, the exit code is then 1 if any row has a reason, and 0 if none has. A bad
   file prints no rows.
-- **No overflow or panic** in blending the ground, drawing a piece or measuring the areas.
+- **No overflow or panic** in blending the ground, drawing a piece, setting a stake back or measuring
+  the areas.
 
 **The proof of the first meeting stops at rounding.** It's exact for the slope from its rounded start,
 over the rounded ground. Each piece's end is rounded to a millionth, and a blended height can be off
@@ -203,8 +208,8 @@ These are only tested:
 - The table's last column for a result, and laying the table's cells out as lines.
 - That nothing else panics, and that reading the files ends.
 
-The tests compare whole locations, generated statements and fallbacks, and the printed table with
-independent models, try odd and damaged input, and run 100 km of road through the built program.
+The tests compare whole locations, generated statements, fallbacks and setbacks, and the printed table
+with independent models, try odd and damaged input, and run 100 km of road through the built program.
 
 These are checked at run time: a profile's offsets and a survey's stations increase, and a parsed
 `slope` or `shelf` is marked as seeking the ground. The limits on steps and nesting are too.

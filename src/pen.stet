@@ -177,6 +177,15 @@ pub fn Pen.seek_plumb(edit self, way: Plumb, limit: Distance?) {
 // Returns where the stake goes, which is on the ground and this much further out. It draws nothing.
 pub fn Pen.stake(self, setback: Gap) -> Point {
   proved require @depth == 0
+  claim never panics
+  claim if succeeds {
+    result.offset == @at.offset + setback.units and is_on_ground(@ground, result)
+  }
+
+  // It's only stopped by the nearer of the right of way and the edge, and only if it would pass it.
+  claim succeeds == @has_room(setback)
+  claim if fails Stuck.crossed(boundary) { @is_stopped_by(boundary) }
+  claim if fails Stuck.left_survey { @is_edge_nearer() }
 
   // On a cliff, the meeting's height may be far from the ground's at its rounded offset.
   if setback == 0 { return @at }
@@ -259,6 +268,11 @@ pub spec fn is_within(right_of_way: Distance?, offset: Int) -> Bool {
 // A right of way is never lifted, or moved further out.
 pub spec fn is_no_wider(later: Distance?, earlier: Distance?) -> Bool {
   earlier is not some(boundary) or later is some(nearest) and nearest <= boundary
+}
+
+pub spec fn Pen.has_room(self, setback: Gap) -> Bool {
+  offset = @at.offset + setback.units
+  is_within(@right_of_way, offset) and offset <= @ground.right_edge()
 }
 
 spec fn Pen.is_stopped_by(self, boundary: Distance) -> Bool {

@@ -93,6 +93,14 @@ pub fn stake_side(
     }
   }
 
+  // A section that ends on the ground has a stake, unless there's no room for the setback.
+  claim if fails and ground.covers(0) {
+    (any Run.block(_, statements) failed _ { statements == section.statements })
+      or any Run.block(run, statements) returned _ {
+        statements == section.statements and (run.pen.depth != 0 or not run.pen.has_room(setback))
+      }
+  }
+
   // No `try` hides a mistake, however deep it is.
   claim if has_met_mistake() { fails }
 
@@ -137,6 +145,23 @@ pub fn stake_side(
     areas: areas.between(run.pen.ground, run.pen.outline),
     branch: run.branch,
     undone: run.undone,
+  }
+}
+
+// A setback never makes a stake where there was none, and changes nothing else about the side.
+pub proof fn setback_only_moves_stake(
+  section: Section,
+  station: Number,
+  side: Side,
+  ground: Profile,
+  setback: Gap,
+) {
+  claim if stake_side(section, station, side, ground, setback) returns moved {
+    stake_side(section, station, side, ground, 0) returns plain
+      and moved.stake.offset == plain.stake.offset + side.sign * setback.units
+      and moved.areas == plain.areas
+      and moved.branch == plain.branch
+      and moved.undone == plain.undone
   }
 }
 

@@ -84,6 +84,41 @@ fn Job.attempt(self, station: Number, side: Side, terrain: Terrain) -> Attempt {
   :done(staked)
 }
 
+// A result with a setback is the result without one, with each stake just that much further out.
+pub proof fn setback_only_moves_stakes(job: Job, station: Number) {
+  claim if job.outcome_at(station) returns :result(moved)
+      and job.without_setback().outcome_at(station) returns unmoved {
+    unmoved is :result(plain)
+      and is_moved(plain.left, moved.left, -job.setback.units)
+      and is_moved(plain.right, moved.right, job.setback.units)
+  }
+
+  if job.survey.terrain_at(station, job.max_gap) returns terrain {
+    setback_only_moves_side(job, station, :left, terrain)
+    setback_only_moves_side(job, station, :right, terrain)
+  }
+}
+
+proof fn setback_only_moves_side(job: Job, station: Number, side: Side, terrain: Terrain) {
+  claim if job.attempt(station, side, terrain) returns :done(moved)
+      and job.without_setback().attempt(station, side, terrain) returns unmoved {
+    unmoved is :done(plain) and is_moved(plain, moved, side.sign * job.setback.units)
+  }
+
+  runner.setback_only_moves_stake(job.section, station, side, terrain.profile, job.setback)
+}
+
+spec fn Job.without_setback(self) -> Job { Job { ..self, setback: 0 } }
+
+spec fn is_moved(plain: Staked?, moved: Staked?, shift: Int) -> Bool {
+  edge = plain else return moved is none
+  moved is some(staked)
+    and staked.stake.offset == edge.stake.offset + shift
+    and staked.areas == edge.areas
+    and staked.branch == edge.branch
+    and staked.undone == edge.undone
+}
+
 pub spec fn Job.is_on_survey(self, station: Number, stakes: Stakes) -> Bool {
   any terrain: Terrain {
     @survey.has_terrain(station, @max_gap, terrain)

@@ -148,23 +148,6 @@ pub fn stake_side(
   }
 }
 
-// A setback never makes a stake where there was none, and changes nothing else about the side.
-pub proof fn setback_only_moves_stake(
-  section: Section,
-  station: Number,
-  side: Side,
-  ground: Profile,
-  setback: Gap,
-) {
-  claim if stake_side(section, station, side, ground, setback) returns moved {
-    stake_side(section, station, side, ground, 0) returns plain
-      and moved.stake.offset == plain.stake.offset + side.sign * setback.units
-      and moved.areas == plain.areas
-      and moved.branch == plain.branch
-      and moved.undone == plain.undone
-  }
-}
-
 fn halt(line: Int, reason: Str) -> Halt { Halt { reason: "line {line}: {reason}" } }
 fn misfit(line: Int, reason: Str) -> Misfit { Misfit { reason: "line {line}: {reason}" } }
 

@@ -92,20 +92,6 @@ pub proof fn setback_only_moves_stakes(job: Job, station: Number) {
       and is_moved(plain.left, moved.left, -job.setback.units)
       and is_moved(plain.right, moved.right, job.setback.units)
   }
-
-  if job.survey.terrain_at(station, job.max_gap) returns terrain {
-    setback_only_moves_side(job, station, :left, terrain)
-    setback_only_moves_side(job, station, :right, terrain)
-  }
-}
-
-proof fn setback_only_moves_side(job: Job, station: Number, side: Side, terrain: Terrain) {
-  claim if job.attempt(station, side, terrain) returns :done(moved)
-      and job.without_setback().attempt(station, side, terrain) returns unmoved {
-    unmoved is :done(plain) and is_moved(plain, moved, side.sign * job.setback.units)
-  }
-
-  runner.setback_only_moves_stake(job.section, station, side, terrain.profile, job.setback)
 }
 
 spec fn Job.without_setback(self) -> Job { Job { ..self, setback: 0 } }

@@ -50,6 +50,11 @@ printf 'station,offset,height\n0,-9,-1\n0,9,-1\n1000000,-9,-1\n1000000,9,-1\n' >
 awk -F, 'NR > 1 && ($1 != NR - 2 || $5 != 6) { failed = 1 } END { exit failed || NR != 1000002 }' \
   rows.csv || { echo "wrong rows for 1,000 km"; exit 1; }
 
+# The same again, with the stakes set back to the survey's very edge.
+"$PROGRAM" road.section level.csv --every 1 --csv --setback 3 > moved.csv
+awk -F, -v OFS=, 'NR > 1 { $3 = "-9.000"; $5 = "9.000" } { print }' rows.csv | cmp -s - moved.csv ||
+  { echo "wrong rows for 1,000 km with a setback"; exit 1; }
+
 # The same again, where every side undoes two attempts and builds a wall.
 cat > walled.section <<'END'
 center height 0

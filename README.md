@@ -150,8 +150,8 @@ These are proved:
 
 - **Locations.** The report has one row for each station that the options ask for, in order, and no
   others. `--every` is refused just when it runs backward or takes more than a million steps.
-  Working out the rows always ends. A row has a reason only if that station has no ground, or the
-  section gave no stake on a side that was asked for.
+  Working out the rows always ends. A row has a reason only if that station has no ground, or if a
+  side that was asked for got no stake from the section, or has no room for the setback.
 - **Stakes.** A result has a stake for each side that was asked for. It's on that side of the center
   line, and on the survey's ground at the row's station, within the surveyed width.
 - **Ground.** A surveyed profile is used as it is. A blend has the width that its two neighbors share

@@ -143,8 +143,8 @@ NOTES.md has the limits and the finer rules.
 ## What's proved, and what's tested
 
 Positions are worked out to a millionth of a unit, and "on the ground" and "on its line" allow half a
-millionth each way. The proofs start from the parsed options, section and survey, and are about calls
-that don't panic.
+millionth each way. The proofs start from the options, section and survey as they were read, so they
+can't tell if a file was misread. They say what a run gives if it doesn't crash.
 
 These are proved:
 
@@ -157,11 +157,11 @@ These are proved:
 - **Ground.** A surveyed profile is used as it is. A blend has the width that its two neighbors share
   and all their bends within it, and its heights are theirs in proportion, but for rounding. It's
   refused only if they share no width, or are further apart than `--max-gap`.
-- **Pieces.** `center height` starts the outline on the center line, at that height. Each piece
+- **Pieces.** `center height` starts the section on the center line, at that height. Each piece
   that's run starts where the last one ended, and follows the slant that it was given. A fixed one
   has its size. A `slope`, a `shelf` or a piece that says `until ground` ends at the ground or at its
-  size, and goes past neither. A touch is a meeting. A sloping one is only said to leave the survey
-  if it meets the ground nowhere ahead in that profile.
+  size, and goes past neither. A touch is a meeting. Such a piece, if it's level or sloping, is only
+  said to leave the survey if it meets the ground nowhere ahead in that profile.
 - **Right of way.** A `right of way` takes effect at its distance, unless there's a nearer one, and
   is only lifted by undoing an attempt that it's in. No piece of a result goes beyond it, and nor does
   the stake. A level or sloping piece is only stopped by it if neither its size nor the ground would
@@ -177,16 +177,16 @@ These are proved:
   the same areas, branch and undone attempts. A section that ends on the ground is only refused its
   stake if the setback would pass the right of way or the survey's edge.
 - **Areas.** Cut and fill are measured separately, along the pieces from the center line to the
-  end of the last. Each lies between a lower and an upper sum of slices a millionth wide, with two
-  millionths of depth allowed for rounding. For a cutting 30 wide and 10 deep, they are within 0.001.
+  end of the last. Each is the area between the pieces and the ground, but for rounding. For a cutting
+  30 wide and 10 deep, the error is under 0.001 before it's printed.
 - **Branch.** An arm is run only if its condition holds, and its label is then recorded. One that
-  isn't run records nothing, and no label is dropped, except with an undone attempt. The row has
-  those labels.
+  isn't run records nothing, and no label is dropped, except with an undone attempt. A result keeps
+  those labels, in order. Printing them is only tested.
 - **Output.** The CSV is the headings and one record for each row. In both formats each number is in
   its own column, to the nearest thousandth, a station is exact, and a reason comes with no stakes.
-  Unless output was lost, the exit code is then 1 if any row has a reason, and 0 if none has. A bad
-  file prints no rows.
-- **No overflow or panic** in blending the ground, drawing a piece, setting a stake back or measuring
+  Once all the rows are written, the exit code is 1 if any has a reason, and 0 if none has. If a file
+  is refused, no rows are printed.
+- **No overflow or crash** in blending the ground, drawing a piece, setting a stake back or measuring
   the areas.
 
 **The proof of the first meeting stops at rounding.** It's exact for the slope from its rounded start,
@@ -197,16 +197,17 @@ further out, and one that would only just miss it can stop there. A millionth ca
 
 These are only tested:
 
-- Reading the options and both files, handing what was read to the proved code, and passing its
-  exit code on.
-- The values of formulas and conditions, what they see of the pen, and which statements run in what
-  order. So it's also only tested that nothing but pieces moves the pen once the center is placed,
-  and that a section which should give a stake does give one.
+- Reading the options and both files, including that a bad file is refused and that no ground point
+  is lost. So are handing what was read to the proved code, and passing its exit code on.
+- The values of formulas and conditions, including `distance`, `height`, `ground` and `depth`, and
+  which statements run in what order. So it's also only tested that nothing but a piece extends the
+  section, and that a section which should give a stake does give one.
 - That each of the listed ways not to fit does lead to the next attempt, that an attempt starts from
   where its `try` did, and which reason a `try` with no `else` gives.
-- The wording of the branch, the reasons and the headings, and what `--why` lists.
+- The text of the branch, with its counts such as `x2`, the wording of the reasons and the headings,
+  and what `--why` lists.
 - The table's last column for a result, and laying the table's cells out as lines.
-- That nothing else panics, and that reading the files ends.
+- That nothing else crashes, and that reading the files ends.
 
 The tests compare whole locations, generated statements, fallbacks and setbacks, and the printed table
 with independent models, try odd and damaged input, and run 100 km of road through the built program.

@@ -73,3 +73,84 @@ Two more things give a wrong answer quietly, though neither breaks a rule:
 - Endless loops, 600 nested parts and 100,000 open parentheses, which each give a reason or an error.
 - A survey of a million points at 20,001 locations (3 s), an `along` of 100,001 stations (under 1 s), and
   a million locations with `--why` and `--setback` (2 s and 1.6 GB).
+
+## 2027-01-09, a second look at the same code
+
+The bug above is still there. Ground is given as (offset, height).
+
+### Bug 1: a ditto mark after a note of two lines silently drops a ground point
+
+This is a relative of the bug above, but it needs only one column of ditto marks, and no cell is left
+off. The section is `center height 10; lane out 4; slope down at 2h:1v`, with no options:
+
+```
+station,offset,height,note,crew
+0,-30,0,rock,A
+0,0,0,rock,A
+0,8,0,"old fence
+and gate","
+0,12,7,rock,"
+0,30,0,grass,A
+```
+
+- **The right answer** is to refuse the survey, with exit code 2. NOTES.md allows a note of several
+  lines, and refuses a row in which two lines look like ground points. It is refused if the note is on
+  one line. With `A` for the ditto marks, the right stake is at offset 11.556 and height 6.222, and the
+  fill is 230.222.
+- **The program** exits with 0 and no warning. It loses the point at offset 12, and prints a right stake
+  at offset 24.000 and height 0.000, with a fill of 280.000. That breaks rules 1, 2 and 6.
+
+Each of these loses the same point in the same way, with the one extra column `note`:
+
+- The hidden line has a mistake that's refused anywhere else: `0,8,0,"` and then `0,12,7O,"` (a letter
+  O), or `0,8,0,"` and then `,12,7,"` (no station).
+- A lone CR ends the first of the lines `0,8,0,"` and `0,12,7,"`. A lone CR outside quotes is refused.
+- The quote opens in the heading: `station,offset,height,"note` and then `0,12,7,pipe 6"`.
+
+### Bug 2: on a detailed survey, an endless loop takes minutes to report
+
+The survey is level at 0, with a point every 0.1 from offset -100 to 100, as a laser scan gives, at
+stations 0 and 10000. The option is `--every 1`, and the section has a width of 0 by mistake:
+
+```
+center height 3; lane out 4
+while not grounded { shelf out 0 }
+```
+
+- **The right answer** is 10,001 rows of "the section hasn't ended after 10,000 steps", in seconds, since
+  by rule 6 a mistake never hangs the command. The very same output takes 3 s with `lane` for `shelf`,
+  and 5 s if the same ground is given by its two ends.
+- **The program** prints nothing for 250 s, and then gives that answer. A release build is no faster.
+
+A loop that heads the wrong way, `while not grounded { slope up 0.01 at 1h:1v }`, was stopped after
+100 s on a survey as detailed. Sections that do end, with up to 400 such pieces a side, took under 7 s.
+
+### Known gaps that could hurt, for the owner to decide
+
+1. **A long branch takes memory too, with no `try` at all.** NOTES.md says that a row takes about 1 KB,
+   and more only for undone attempts. On ground that's level at 0, this took 1.4 GB for 10,001
+   locations, or 140 KB a row. It printed 247 MB, since labels that alternate aren't counted up.
+
+   ```
+   center height 3; lane out 4
+   while not grounded { if distance < 6 { slope out 0.02 at -10% } else { slope out 0.02 at -50% } }
+   ```
+
+2. **One narrow profile can turn a slope into a wall, all the way to its neighbors.** The section is
+   `center height 2; lane out 4; try { slope down at 4h:1v } else as wall { wall down until ground }`.
+   The ground is level at 0, surveyed to 40 each side at station 0, and to 10 at station 50. Station 0
+   has its stakes at 12.000, but `--at 0.001` has a wall at 4.000, with exit code 0. The branch says
+   `wall`, and only `--why` would say that it's for want of survey.
+
+### What else was tried, and was right
+
+- 8,000 random sections with what the first review's left out: parts, `let` and `set`, `while`, `left`
+  and `right`, `along`, nested formulas and conditions, and comments and line breaks inside them. At
+  64,000 locations, of which 42,801 had results, the stakes, areas, branch text and the labels in
+  `--why` were compared with a separate model. Two differed, and in both the model's rounding was wrong.
+- 30,000 surveys with stray quotes and odd notes in up to three columns. 19 were accepted with a wrong
+  answer, all with two or three such columns, which is how bug 1 was found.
+- Options before the files, negative stations, odd file names, a folder for a file, UTF-16, Latin-1, a
+  survey with CRs for line ends, and a closed or full standard error. Most runs used the release build.
+- 485 nested attempts around a deeply nested condition, an `else if` of 10,001 arms at 10,001 locations
+  (1.4 s), and a shuffled survey of 5 million points (1.6 s and 0.6 GB).

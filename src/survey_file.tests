@@ -61,12 +61,17 @@ test "ditto marks in a note don't hide the ground point between them" {
 }
 
 // These are notes as a person might type them, with no care for CSV's quoting.
-table Note | text: Str {
-  plain    | "rock"
-  ditto    | `"`
-  opened   | `"old fence`
-  inches   | `pipe 6"`
-  quoted   | `"kerb, top"`
+table Note | text: Str         | is_stray: Bool {
+  plain    | "rock"            | false
+  empty    | ""                | false
+  ditto    | `"`               | true
+  opened   | `"old fence`      | true
+  inches   | `pipe 6"`         | true
+  quoted   | `"kerb, top"`     | false
+  doubled  | `"6"" pipe"`      | false
+  with_lf  | "\"fence\ngate\"" | true
+  with_cr  | "\"fence\rgate\"" | true
+  just_lf  | "\"\n\""          | true
 }
 
 type NotePosition = Int where 0 <= it <= 3
@@ -83,11 +88,54 @@ test "a survey that's accepted has the point on every line" (notes: List<Note>, 
   }
 
   survey = read(text) catch _ {
-    expect notes.any(note => note is :ditto | :opened | :inches)
+    expect notes.any(note => note.is_stray)
     return
   }
 
   expect survey.profiles[0].profile.points.size == all_notes.size
+}
+
+type Notes = [Note; 3]
+
+// A line with no notes has plain ones, and one with no point leaves its three numbers empty.
+data Line { notes: Notes?, has_point: Bool, follows_empty_line: Bool }
+
+fn with_notes(cells: List<Text>, notes: List<Text>, at: NotePosition) -> Text {
+  (cells[..at] + notes + cells[at..]).join(",")
+}
+
+test "a survey gives the point on each line, or is refused at its first stray quote" (
+  heading: Note?,
+  lines: List<Line>,
+  at: NotePosition,
+) {
+  title = heading else Note.plain
+  var written: List<Text> = [
+    with_notes(["station", "offset", "height"], [title.text, "crew", "date"], at),
+  ]
+  var first_stray: Int? = if title.is_stray { 1 } else { none }
+  var points = List<(Number, Number)>()
+  last = Line { notes: none, has_point: true, follows_empty_line: false }
+  for offset, line in lines + [last, last] {
+    notes = line.notes else [Note.plain; 3]
+    if line.follows_empty_line { written.push("") }
+    if notes.any(note => note.is_stray) { first_stray = first_stray else (written.size + 1) }
+
+    if line.has_point {
+      points.push((Number(offset), 1))
+      written.push(with_notes(["0", "{offset}", "1"], notes.map(note => copy note.text), at))
+    } else {
+      blanks = notes.map(note => if note.is_stray { copy note.text } else { "" })
+      written.push(with_notes(["", "", ""], blanks, at))
+    }
+  }
+
+  text = written.join(each("\n", "\r\n"))
+  if first_stray is some(number) {
+    expect problem(text).starts_with("line {number}: ")
+  } else {
+    expect read(text).profiles == [Surveyed { station: 0, profile: profile(points) }]
+  }
 }
 
 test "a note may run over several lines" {

@@ -20,6 +20,7 @@
 9. A fallback is used only when every earlier attempt doesn't fit, and never hides a mistake.
 10. Every stake that's printed is exactly the setback further out than the edge of the earthworks.
 11. A setback changes no result's areas or branch.
+12. Every line of an accepted survey, but for the heading and blank rows, gives its ground point.
 
 ## Other rules
 
@@ -64,8 +65,6 @@
 - Areas are measured to the section's own outline, with no allowance for pavement or topsoil.
 - A survey is refused if a station has only one point, or two heights at one offset. Give a cliff a
   small width. Column names ignore case, and other columns are ignored.
-- A quoted cell may run over several lines, but the survey is refused if more than one of that row's
-  lines looks like a ground point, as when `"` is used as a ditto mark.
 - Rows are printed together at the end, and take about 1 KB of memory each until then, and more for
   each undone attempt. That's why `--every` is refused beyond a million steps.
 - If the output can't be written, the exit code is 3, or 141 for a closed pipe.

@@ -49,6 +49,10 @@ A CSV file with the columns `station`, `offset` and `height`, and a row for each
 order. Offsets are negative left of the center line. Use one unit throughout, such as meters or feet.
 The ground runs straight between points, and is blended between one profile and the next.
 
+Each row has to be on one line. A survey is refused if a quoted cell, even a heading, holds a line
+feed or a carriage return, and the message names the line where that quote opens. So write out a note
+in place of a ditto mark (`"`), and keep it to one line.
+
 ## The section
 
 ```

@@ -27,7 +27,7 @@ fn bad_line(line: Int, message: Str) -> BadSurvey {
 fn read_rows(text: Str) -> List<Row> {
   // The library's named reader would refuse a repeated name even in the columns that are ignored.
   var reader = csv.reader(text, ',')
-  _ = reader.next()
+  _ = next_line(edit reader)
   columns = Columns {
     count: reader.row.size,
     station: find_column(reader, "station"),
@@ -36,17 +36,13 @@ fn read_rows(text: Str) -> List<Row> {
   }
 
   var rows = List<Row>()
-  while reader.next() {
+  while next_line(edit reader) {
     // A spreadsheet writes a blank line as a row of empty cells.
     if reader.row.all(cell => cell.is_blank()) { continue }
 
     // A decimal comma would otherwise shift the numbers into the wrong columns.
     if reader.row.size != columns.count {
       fail csv.ParseError { line: reader.line, kind: :wrong_cell_count }
-    }
-
-    if hides_point(reader.row, columns) {
-      fail bad_line(reader.line, "a quote here isn't closed on its line, and hides a ground point")
     }
 
     station = read_number(reader, columns.station)
@@ -61,6 +57,24 @@ fn read_rows(text: Str) -> List<Row> {
   rows
 }
 
+// Reads the next row, which has to be on one line. CSV lets a quoted cell hold line breaks, but two
+// stray quotes, such as ditto marks, would then hide every ground point between them.
+fn next_line(edit reader: csv.Reader) -> Bool {
+  has_row = reader.next() catch e {
+    // Only a quote that's left open can take a row on to a later line.
+    if e.line > reader.line { fail open_quote(reader.line) }
+    fail e
+  }
+
+  if has_row and reader.row.any(cell => cell.has('\n') or cell.has('\r')) {
+    fail open_quote(reader.line)
+  }
+
+  has_row
+}
+
+fn open_quote(line: Int) -> BadSurvey { bad_line(line, "a quote here isn't closed on its line") }
+
 fn find_column(header: csv.Reader, name: Str) -> Column {
   names = header.row.map(cell => cell.trim().lower_ascii())
   index = names.find_where(other => other == name)
@@ -70,22 +84,6 @@ fn find_column(header: csv.Reader, name: Str) -> Column {
   }
 
   Column { name, index }
-}
-
-// Two stray quotes, such as ditto marks, make one cell of everything between them. That's valid
-// CSV, but unlike a real note of several lines, it leaves two lines that look like ground points.
-fn hides_point(row: [Text], columns: Columns) -> Bool {
-  if not row.any(cell => cell.has('\n')) { return false }
-
-  // A cell that's closed on its own line is properly quoted, so its commas don't separate anything.
-  unquoted = row.map(cell => if cell.has('\n') { copy cell } else { cell.replace(",", " ") })
-  unquoted.join(",").lines().count(line => looks_like_point(line, columns)) > 1
-}
-
-fn looks_like_point(line: Str, columns: Columns) -> Bool {
-  cells = line.split(',').list()
-  used = [columns.station.index, columns.offset.index, columns.height.index]
-  cells.size >= columns.count and used.all(index => cells[index].trim().to_float() is not none)
 }
 
 // Survey software often writes more decimal places than a Number has, so those are rounded.

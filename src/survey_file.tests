@@ -37,16 +37,17 @@ test "other columns never change the ground" (extras: List<Extra>) {
     at = Int(extra.position) % (rows[0].size + 1)
     name = extra.name?.name else ""
     rows[0].insert(at, if extra.is_upper { name.upper_ascii() } else { name })
-
-    // With both a line break and commas, a cell could be just what a pair of ditto marks leaves.
-    cell = if extra.cell.has('\n') { extra.cell.replace(",", "") } else { copy extra.cell }
-    for edit row in rows[1..] { row.insert(at, cell) }
+    for edit row in rows[1..] { row.insert(at, extra.cell) }
   }
 
   var writer = csv.Writer.for_programs(',')
   for row in rows { writer.write_row(row) }
-  expect read(writer.take_text()).profiles
-    == [Surveyed { station: 0, profile: profile([(-5, 2), (5, 1)]) }]
+  text = writer.take_text()
+  if extras.any(extra => extra.cell.has('\n') or extra.cell.has('\r')) {
+    expect problem(text) == "line 2: a quote here isn't closed on its line"
+  } else {
+    expect read(text).profiles == [Surveyed { station: 0, profile: profile([(-5, 2), (5, 1)]) }]
+  }
 }
 
 test "a column that's used can't be named twice" {
@@ -57,7 +58,7 @@ test "a column that's used can't be named twice" {
 
 test "ditto marks in a note don't hide the ground point between them" {
   expect problem("station,offset,height,note\n0,-20,0,rock\n0,0,0,\"\n0,4,2,\"\n0,20,0,grass\n")
-    == "line 3: a quote here isn't closed on its line, and hides a ground point"
+    == "line 3: a quote here isn't closed on its line"
 }
 
 // These are notes as a person might type them, with no care for CSV's quoting.
@@ -138,17 +139,17 @@ test "a survey gives the point on each line, or is refused at its first stray qu
   }
 }
 
-test "a note may run over several lines" {
-  expect read(
-    "station,offset,height,note\n0,-5,2,\"fence,\noak, ash, elm, yew\"\n0,5,1,\n"
-  ).profiles == [Surveyed { station: 0, profile: profile([(-5, 2), (5, 1)]) }]
+test "a note can't run over several lines" {
+  expect problem("station,offset,height,note\n0,-5,2,\"fence,\noak, ash, elm, yew\"\n0,5,1,\n")
+    == "line 2: a quote here isn't closed on its line"
 }
 
-test "commas in another quoted cell neither raise the alarm nor silence it" {
+test "commas in another quoted cell don't hide an open quote" {
   names = "code,station,offset,height,note,more\n"
-  expect problem(names + `"1,2,3,4",0,-5,2,"` + "\n" + `","5,6,7,8,9"` + "\n,0,5,1,,\n") == "none"
+  expect problem(names + `"1,2,3,4",0,-5,2,"` + "\n" + `","5,6,7,8,9"` + "\n,0,5,1,,\n")
+    == "line 2: a quote here isn't closed on its line"
   expect problem(names + `"a,b",0,-5,2,",` + "\n" + `,0,0,9,",` + "\n,0,5,1,,\n")
-    == "line 2: a quote here isn't closed on its line, and hides a ground point"
+    == "line 2: a quote here isn't closed on its line"
 }
 
 test "a station keeps digits that a float would lose" {

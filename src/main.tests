@@ -657,3 +657,40 @@ test "quotes that close on their own line are read" with scenarios {
       == ["0.000,surveyed,-24.000,0.000,11.556,6.222,0.000,230.222,none,none,"]
   })
 }
+
+test "a station that's written as surveyors do is refused" with scenarios {
+  section = """
+    center height 100
+    if station > 1+200 as steep \{ slope down at 2h:1v } else as flat \{ slope down at 4h:1v }
+    """
+  with_tool(() => {
+    scenarios.write_file("road", section)
+    scenarios.write_file(
+      "ground",
+      "station,offset,height\n0,-40,98\n0,40,98\n2000,-40,98\n2000,40,98\n",
+    )
+    expect run_command("road ground --at 500") == refusal(
+      "road:2:14: write a station as a plain number, or a sum with spaces around its `+`"
+    )
+  })
+}
+
+test "other sums are sums, and a comment or a reason may hold such a station" with scenarios {
+  section = """
+    # The bridge starts at 1+200.
+    let w1 = 2
+    center height 90 + 10
+    lane out 1+2
+    lane out 0.5+10 - 10
+    lane out w1+10 - 11.5
+    if station > 1000 +200 \{ refuse "bridge from 1+200" }
+    slope down at 2h:1v
+    """
+  printed = """
+    station,ground,left_offset,left_height,right_offset,right_height,cut_area,fill_area,left_branch,right_branch,reason
+    500.000,surveyed,-8.000,98.000,8.000,98.000,0.000,24.000,none,none,
+    1500.000,,,,,,,,,,both sides: line 7: bridge from 1+200
+
+    """
+  expect_report(section, "500,-40,98 500,40,98 1500,-40,98 1500,40,98", "--csv", 1, printed)
+}

@@ -101,3 +101,59 @@ test "a refusal has to give a reason" {
   expect mistake_in_body(`refuse " "`) == "2:8: the reason is blank"
   expect mistake_in_body("refuse \"a\u{1b}b\"") == "2:8: the reason has a control character"
 }
+
+// The start of a sum, and the whole number that it ends with, if any.
+table Before    | text: Str | whole: Str {
+  digit         | "1"       | "1"
+  digits        | "120"     | "120"
+  zero          | "0"       | "0"
+  negative      | "-12"     | "12"
+  product       | "2*3"     | "3"
+  sum           | "0.5+10"  | "10"
+  fraction      | "0.5"     | ""
+  long_fraction | "1.25"    | ""
+  named         | "w1"      | ""
+  closed        | "(1)"     | ""
+}
+
+table After | text: Str | starts_with_two_digits: Bool {
+  hundreds  | "200"     | true
+  zeros     | "00"      | true
+  feet      | "50.00"   | true
+  digit     | "2"       | false
+  fraction  | "2.50"    | false
+  named     | "w1"      | false
+  opened    | "(20)"    | false
+  signed    | "-20"     | false
+}
+
+// Each kind of place where a formula can be, which `@` marks.
+const formula_places: List<Text> = [
+  `if station > @ {}`,
+  `while cut and (@ < station) {}`,
+  `let start = @`,
+  `set w1 = min(9, @)`,
+  `lane out along(0: @, 9: 1)`,
+  `slope down at @ h:1v`,
+  `part p(a) {}; p(@)`,
+  `try { right of way @ }`,
+]
+
+test "a sum is refused just if a surveyor would read it as a station" {
+  for place in formula_places {
+    for before in Before.all {
+      for after in After.all {
+        for operator in ["+", " +", "+ ", "\t+", " + ", "-", "*"] {
+          line = place.replace("@", "{before.text}{operator}{after.text}")
+          found = mistake_in_body("let w1 = 1\n{line}")
+          if operator == "+" and before.whole != "" and after.starts_with_two_digits {
+            column = place.cut('@').0.size + before.text.size - before.whole.size + 1
+            expect found.starts_with("3:{column}: write a station as a plain number")
+          } else {
+            expect found == "none"
+          }
+        }
+      }
+    }
+  }
+}

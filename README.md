@@ -108,6 +108,9 @@ It lists a kept attempt too.
   center line), `height`, `ground` and `depth` (`ground - height`) are measured where the last piece
   ended, or at the center line if none has. `height` and `depth` can't be used until after
   `center height`.
+- **Stations** are plain numbers, such as `1200`. A section is refused if a whole number, `+` and two
+  or more digits come with no space between, as in `1+200` or `12+50.00`, except in a comment or the
+  text of `refuse`. Write such a sum with spaces. `1+2`, `0.5+10` and `w1+10` are sums.
 - **Conditions** (C) have `< <= == != >= >`, `and`, `or` and `not`. `cut`, `fill` and `grounded` say
   that the last piece ended below, above or on the ground.
 

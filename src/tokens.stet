@@ -63,7 +63,16 @@ fn eat_token(edit input: scan.Scanner) -> Kind {
   start = input.offset()
   if input.is_at_end() { return :file_end }
   if input.eat("\n") or input.eat(";") { return :line_end }
-  if not input.eat_while(digits).is_empty() { return :number }
+
+  number = input.eat_while(digits)
+  if is_station_notation(number, input.rest) {
+    fail input.error_at(
+      start,
+      "write a station as a plain number, or a sum with spaces around its `+`",
+    )
+  }
+
+  if not number.is_empty() { return :number }
   if not input.eat_while(word_bytes).is_empty() { return :word }
 
   if input.eat("\"") {
@@ -80,6 +89,12 @@ fn eat_token(edit input: scan.Scanner) -> Kind {
   }
 
   fail input.error("unexpected character")
+}
+
+// Surveyors write station 1200 as 1+200 or 12+00, which mustn't be taken for a sum.
+fn is_station_notation(number: Str, rest: Str) -> Bool {
+  is_whole = not number.is_empty() and not number.has('.')
+  is_whole and rest.bytes is ['+', '0'..='9', '0'..='9', ..]
 }
 
 pub fn Tokens.peek(self, ahead: Size = 0) -> read Token {

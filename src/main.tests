@@ -1,4 +1,5 @@
 // These tests run the real main on a simulated machine.
+import tasks
 import server/scenarios { CommandResult, run_command }
 
 const hillside_section: [u8] = embed "../examples/hillside.section"
@@ -693,4 +694,33 @@ test "other sums are sums, and a comment or a reason may hold such a station" wi
 
     """
   expect_report(section, "500,-40,98 500,40,98 1500,-40,98 1500,40,98", "--csv", 1, printed)
+}
+
+const wide_and_level = "station,offset,height\n0,-100,0\n0,100,0\n10000,-100,0\n10000,100,0\n"
+
+// Runs the command on 10 km of level ground. The test fails if that takes more bytes of memory.
+fn run_within(memory: Int, section: Str, options: Str, check: fn(CommandResult)) {
+  files: List<(Str, [u8])> = [("road", section.bytes), ("ground", wide_and_level.bytes)]
+  scenarios.run(
+    () => tasks.isolated(limits: tasks.Limits { memory }, () => main()),
+    autostart: false,
+    files: files,
+    () => check(run_command("road ground {options}")),
+  )
+}
+
+test "a long road takes at most three times the memory that it prints" with scenarios {
+  flattest = """
+    center height 1; let w = 4; right of way 5
+    while not grounded \{ try \{ lane out 4; slope down at w h:1v } else \{ set w = w - 0.01 } }
+    """
+  rounded = """
+    center height 3; lane out 4
+    while not grounded \{ if distance < 6 \{ slope out 0.02 at -10% } else \{ slope out 0.02 at -50% } }
+    """
+  (section, least_printed) = each((flattest, 1_450_000), (rounded, 2_470_000))
+  run_within(3 * least_printed, section, "--every 100 {each("", "--csv")}", ran => {
+    expect ran.exit_code == 0
+    expect ran.stdout.size >= least_printed
+  })
 }

@@ -724,3 +724,28 @@ test "a long road takes at most three times the memory that it prints" with scen
     expect ran.stdout.size >= least_printed
   })
 }
+
+// Each way in which a pass of a loop can leave something behind, whether it's printed or not.
+table Pass           | text: Str {
+  same_label         | ""
+  other_label        | `if n > 0 {}`
+  kept               | `try { try {} }`
+  undone             | `try { refuse "no" } else {}`
+  undone_inside_kept | `try { try { refuse "no" } else {} }`
+  many_undone        | `try as pass { wall up 1 } else try as pass { lane out 999 } else as pass {}`
+  corner             | "lane out 0.1"
+}
+
+test "memory grows with what's printed, and not with the work behind it" with scenarios {
+  pass: Pass = each(Pass.all)
+  section = "center height 0; let n = 0; while n < 200 as pass \{ set n = n + 1; {pass.text} }"
+  options = "--every 100 {each("", "--csv")} {each("", "--why")}"
+  var printed = ""
+  run_within(1 << 30, section, options, ran => { printed = ran.stdout })
+  expect printed.lines().size == 102 and not printed.contains("NO STAKES")
+
+  one_location = 500_000
+  run_within(3 * printed.size + one_location, section, options, ran => {
+    expect ran == CommandResult { stdout: printed }
+  })
+}

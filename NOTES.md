@@ -65,6 +65,6 @@
 - Areas are measured to the section's own outline, with no allowance for pavement or topsoil.
 - A survey is refused if a station has only one point, or two heights at one offset. Give a cliff a
   small width. Column names ignore case, and other columns are ignored.
-- Rows are printed together at the end, and take about 1 KB of memory each until then, and more for
-  each undone attempt. That's why `--every` is refused beyond a million steps.
+- Rows are printed together at the end. Until then, CSV takes about as much memory as it prints, and a
+  table about twice that and 0.5 KB a row. That's why `--every` is refused beyond a million steps.
 - If the output can't be written, the exit code is 3, or 141 for a closed pipe.

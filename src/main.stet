@@ -7,7 +7,7 @@ import scan
 import system
 import ./numbers { Gap, Number }
 import ./parser
-import ./report
+import ./report { Report }
 import ./section { Section, Side }
 import ./staking { Job }
 import ./stations { Interval }
@@ -114,23 +114,25 @@ spec fn Options.asks_for(self, ground: Survey, station: Number) -> Bool {
 fn run(options: Options) -> u8 {
   // What's printed is one report, of the rows at the stations that were asked for.
   claim if succeeds and result != 3 {
-    any Job.rows(job, list) returned rows {
+    any make_report(job, list, _) returned made {
       job.max_gap == options.max_gap
         and job.only == options.side
         and job.setback == options.setback
         and options.asks_for_just(job.survey, list)
-        and io.printed()
-          == (if options.csv {
-            report.as_csv(rows, options.why)
+        and made
+          == if options.csv {
+            report.as_csv(job, list, options.why)
           } else {
-            report.as_table(rows, options.why)
-          }).bytes
-        and result == if rows.any(row => row.outcome is :reason(_)) { 1 } else { 0 }
+            report.as_table(job, list, options.why)
+          }
+        and io.printed() == made.text.bytes
+        and result
+          == if list.any(station => job.row(station).outcome is :reason(_)) { 1 } else { 0 }
     }
   }
 
   // However wrong a station or a step is, it can't multiply the rows without limit.
-  claim before Job.rows(job, list) {
+  claim before make_report(job, list, _) {
     list.size <= max(job.survey.profiles.size, options.at.size + 1_000_001)
   }
 
@@ -145,24 +147,25 @@ fn run(options: Options) -> u8 {
     setback: options.setback,
   }
 
-  rows = job.rows(requested_stations(options, job.survey))
-
-  output = if options.csv {
-    report.as_csv(rows, options.why)
-  } else {
-    report.as_table(rows, options.why)
-  }
-
-  io.with_stdout(add => add(output)) catch e {
+  locations = requested_stations(options, job.survey)
+  made = make_report(job, locations, options)
+  io.with_stdout(add => add(made.text)) catch e {
     return complain(3, "the output is incomplete: {e.unquoted()}")
   }
 
-  unstaked = rows.count(row => row.outcome is :reason(_))
-  if unstaked == 0 { return 0 }
+  if made.unstaked == 0 { return 0 }
   complain(
     1,
-    "no stakes at {unstaked.with_commas()} of {rows.size.with_noun("location", "locations")}",
+    "no stakes at {made.unstaked.with_commas()} of {locations.size.with_noun("location", "locations")}",
   )
+}
+
+fn make_report(job: Job, locations: [Number], options: Options) -> Report {
+  if options.csv {
+    report.as_csv(job, locations, options.why)
+  } else {
+    report.as_table(job, locations, options.why)
+  }
 }
 
 fn complain(exit_code: u8, message: Str) -> u8 {

@@ -1,32 +1,55 @@
-// Formats the rows, with one line for each after a line of headings.
+// Formats a job's rows, with one line for each after a line of headings.
+//
+// A row holds every label and undone attempt, and can be far larger than its text. So each one is
+// formatted as soon as it's worked out, and only the text is kept.
 import csv
 import unicode
 import ./areas
-import ./numbers
+import ./numbers { Number }
 import ./runner { Staked }
 import ./section { Side }
-import ./staking { Row, Stakes }
+import ./staking { Job, Row, Stakes }
 
-pub fn as_table(rows: [Row], with_why: Bool) -> Text {
+// `unstaked` counts the rows that have a reason.
+pub data Report { text: Text, unstaked: Size }
+
+pub fn as_table(job: Job, stations: [Number], with_why: Bool) -> Report {
   claim any unicode.format_table(lines, _) returned text {
-    result == text
+    result.text == text
       and lines
-        == [headings(table_headings, with_why)] + rows.map(row => table_cells(row, with_why))
+        == [headings(table_headings, with_why)]
+          + stations.map(station => table_cells(job.row(station), with_why))
   }
 
-  lines = [headings(table_headings, with_why)] + rows.map(row => table_cells(row, with_why))
-  unicode.format_table(lines, [:right, :left, :right, :right, :right, :right, :right, :right])
+  claim result.unstaked == stations.count(station => job.row(station).outcome is :reason(_))
+
+  var lines: List<List<Text>> = [headings(table_headings, with_why)], unstaked = 0
+  for station in stations {
+    row = job.row(station)
+    lines.push(table_cells(row, with_why))
+    if row.outcome is :reason(_) { unstaked += 1 }
+  }
+
+  text =
+    unicode.format_table(lines, [:right, :left, :right, :right, :right, :right, :right, :right])
+  Report { text, unstaked }
 }
 
-pub fn as_csv(rows: [Row], with_why: Bool) -> Text {
-  claim result
+pub fn as_csv(job: Job, stations: [Number], with_why: Bool) -> Report {
+  claim result.text
     == csv_line(headings(csv_headings, with_why))
-      + rows.flat_map(row => csv_line(csv_cells(row, with_why)))
+      + stations.flat_map(station => csv_line(csv_cells(job.row(station), with_why)))
+  claim result.unstaked == stations.count(station => job.row(station).outcome is :reason(_))
 
-  var writer = csv.Writer.for_programs(',', line_ending: :lf)
+  var writer = csv.Writer.for_programs(',', line_ending: :lf), unstaked = 0
   writer.write_row(headings(csv_headings, with_why))
-  for row in rows { writer.write_row(csv_cells(row, with_why)) }
-  writer.take_text()
+  for station in stations {
+    row = job.row(station)
+    writer.write_row(csv_cells(row, with_why))
+    if row.outcome is :reason(_) { unstaked += 1 }
+  }
+
+  Report { text: writer.take_text(), unstaked }
 }
 
 const table_headings: List<Text> = [

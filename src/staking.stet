@@ -28,22 +28,19 @@ pub fn Stakes.areas(self) -> Areas {
   (@left?.areas else Areas {}).plus(@right?.areas else Areas {})
 }
 
-pub fn Job.rows(self, stations: [Number]) -> List<Row> {
-  // Every location gets its own row, whatever goes wrong at it or at any other.
+pub fn Job.row(self, station: Number) -> Row {
+  // Every location gets its own row, whatever goes wrong at it.
   claim terminates
   claim succeeds
-  claim result.size == stations.size
-  claim every i, row in result { row.station == stations[i] }
+  claim result.station == station
 
   // A result's stakes are on the survey's ground at that station, each on its own side.
-  claim every row in result {
-    if row.outcome is :result(stakes) { @is_on_survey(row.station, stakes) }
-  }
+  claim if result.outcome is :result(stakes) { @is_on_survey(station, stakes) }
 
   // A result is what the section gave there, and a reason is only given if there's none.
-  claim every row in result { @is_outcome(row.station, row.outcome) }
+  claim @is_outcome(station, result.outcome)
 
-  stations.map(station => Row { station, outcome: @outcome_at(station) })
+  Row { station, outcome: @outcome_at(station) }
 }
 
 fn Job.outcome_at(self, station: Number) -> Outcome {

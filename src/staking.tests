@@ -35,7 +35,7 @@ test "a result has both stakes, and the areas of both sides" {
 }
 
 test "a reason names each side that has no stake, and doesn't stop the other locations" {
-  expect job().rows([-1, 20, 0, 30]).map(row => reason(row.outcome)) == [
+  expect [-1, 20, 0, 30].map(station => reason(job().row(Number(station)).outcome)) == [
     "before the first surveyed profile",
     "left: {off_survey("-5.000")}",
     "none",

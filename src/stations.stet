@@ -1,7 +1,8 @@
 // Works out which locations were asked for.
 import ./numbers { Number }
 
-// Every row is held until the end, and this many take about 1 GB. It's each meter of 1,000 km.
+// Every line is held until the end, and a table of this many takes 0.7 GB or more. It's each meter
+// of 1,000 km.
 pub const max_steps = 1_000_000
 
 // Asks for `from`, each `step` after it that's short of `to`, and `to` itself.

@@ -1,3 +1,4 @@
+import runtime
 import scan
 import ./helpers { profile }
 import ./parser
@@ -300,6 +301,29 @@ test "a shelf can be what meets the ground" {
 test "an endless loop gives a reason" {
   expect from_above(each(`while fill {}`, `while fill { while fill { lane out 0 } }`))
     == "line 1: the section hasn't ended after 10,000 steps"
+}
+
+// Level ground from offset -100 to 100, with a point every 0.1.
+fn detailed() -> Profile {
+  Profile { points: List.filled_by(2001, i => Point { offset: (i - 1000) * 100_000, height: 0 }) }
+}
+
+// The work is the test runner's own count of calls and loop passes, so it's the same on any
+// machine.
+fn work_of(source: Str, ground: Profile, side: Side) -> Int {
+  start = runtime.read(:test_steps) else panic("a test has a count")
+  expect outcome(source, ground, side) == "line 1: the section hasn't ended after 10,000 steps"
+  (runtime.read(:test_steps) else panic("a test has a count")) - start
+}
+
+fn expect_as_quick_in_detail(endless: Str, side: Side = :right) {
+  expect work_of(endless, detailed(), side)
+    < 2 * work_of(endless, profile([(-100, 0), (100, 0)]), side)
+}
+
+test "an endless loop is about as quick on a detailed survey as on a plain one" {
+  piece = each("shelf out 0", "slope up 0.01 at 1h:1v")
+  expect_as_quick_in_detail("center height 3; lane out 4; while not grounded \{ {piece} }")
 }
 
 test "a side may take 10,000 steps, and no more" {

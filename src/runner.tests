@@ -326,6 +326,23 @@ test "an endless loop is about as quick on a detailed survey as on a plain one" 
   expect_as_quick_in_detail("center height 3; lane out 4; while not grounded \{ {piece} }")
 }
 
+test "no piece's work grows with the ground beyond its size or the right of way" {
+  piece = each(
+    "shelf out 0.001",
+    "slope out 0.001 at -1%",
+    "slope down 0.00001 at 9h:1v",
+    "slope up 0.001",
+    "ditch out 0.001 until ground",
+    "lane out 0.001",
+    `try { slope down 0.01 at 1h:1v } else {}`,
+    `try { right of way 0.5; shelf out } else {}`,
+    `try { right of way 0.5; slope down at 9h:1v } else {}`,
+    `try { right of way 0.5; slope up 90 at 1h:1v } else {}`,
+  )
+  (height, side) = each((30, Side.left), (-30, Side.right))
+  expect_as_quick_in_detail("center height {height}; while not grounded \{ {piece} }", side)
+}
+
 test "a side may take 10,000 steps, and no more" {
   expect outcome("center height 100" + "; lane out 0".repeat(9_999), flat())
     == "0.000 100.000 cut 0.000 fill 0.000"

@@ -11,8 +11,9 @@ pub data Gradient { run: Length, rise: Length } where run > 0
 // A line that starts at a point and heads right.
 pub data Ray { start: Point, gradient: Gradient }
 
-// Returns none if the ray leaves the survey without meeting the ground. A touch is a meeting.
-pub fn first_meeting(ground: Profile, ray: Ray) -> Point? {
+// A touch is a meeting. The search ends with the segment of ground that goes past `reach`, so a
+// meeting that's further out than that offset may not be found.
+pub fn first_meeting(ground: Profile, ray: Ray, reach: Length) -> Point? {
   require ground.covers(ray.start.offset)
   claim never panics
 
@@ -24,8 +25,8 @@ pub fn first_meeting(ground: Profile, ray: Ray) -> Point? {
   claim if result is some(point) { meets_near(ground, ray, point.offset) }
   claim if result is some(point) { is_clear_before(ground, ray, point.offset) }
 
-  // No meeting is missed.
-  claim if result is none { is_clear_before(ground, ray, ground.right_edge() + 1) }
+  // No meeting within reach is missed.
+  claim if result is none { is_clear_before(ground, ray, reach + 1) }
 
   points = ground.points
   first = ground.segment_at(ray.start.offset)
@@ -52,6 +53,11 @@ pub fn first_meeting(ground: Profile, ray: Ray) -> Point? {
     }
 
     proof stays_clear(ray, a, b, side)
+    if b.offset > reach {
+      prove every later in i + 1..points.size { points[later - 1].offset > reach }
+      prove keeps_side(ground, ray, reach + 1, side)
+      return none
+    }
   }
 
   none

@@ -128,8 +128,12 @@ pub fn Pen.seek(edit self, gradient: Gradient, limit: Extent?) {
   if @depth == 0 { return }
 
   ray = Ray { start: @at, gradient }
-  found = meeting.first_meeting(@ground, ray)
   end = limit.map(extent => target(@at, gradient, extent))
+
+  // A detailed survey may have thousands of points beyond where this piece has to stop.
+  furthest = @boundary().offset
+  reach = if end is some(last) and last.offset < furthest { Int(last.offset) } else { furthest }
+  found = meeting.first_meeting(@ground, ray, reach)
   if found is some(point) and (end is not some(last) or not is_past(@at, point, last)) {
     if point.offset > @boundary().offset { fail @boundary().stuck }
     return @land(point)
@@ -142,7 +146,7 @@ pub fn Pen.seek(edit self, gradient: Gradient, limit: Extent?) {
   // Rounding the end took it through ground that the exact line was just short of. If that's a
   // cliff's face, the ground at the rounded offset is far from the line, but the meeting isn't.
   if found is some(point) and point.offset == reached.offset { return @land(point) }
-  spec clear_to = found?.offset else (@ground.right_edge() + 1)
+  spec clear_to = found?.offset else (reach + 1)
   proof ground_is_on_ray(@ground, ray, clear_to, reached)
   @land(surface)
 }

@@ -30,6 +30,10 @@ pub type Pen {
 
   // The nearest that it has been given.
   pub readonly right_of_way: Distance? = none,
+
+  // The segment of ground that was last under the pen. A short piece will likely stay over it,
+  // which saves searching a detailed survey at each step. It makes no difference to any answer.
+  segment: Int,
 }
   claim @ground.covers(@at.offset), @at.offset >= 0
   claim is_outline(@ground, @outline), @outline[@outline.size - 1] == @at
@@ -50,7 +54,8 @@ pub fn Pen.at_center(take ground: Profile) -> Pen? {
 
   if not ground.covers(0) { return none }
   at = ground.point_at(0)
-  Pen { ground: Frozen.of(ground), at, depth: 0, outline: [at] }
+  segment = ground.segment_at(0)
+  Pen { ground: Frozen.of(ground), at, depth: 0, outline: [at], segment }
 }
 
 // Starts the outline at this height on the center line.
@@ -133,14 +138,14 @@ pub fn Pen.seek(edit self, gradient: Gradient, limit: Extent?) {
   // A detailed survey may have thousands of points beyond where this piece has to stop.
   furthest = @boundary().offset
   reach = if end is some(last) and last.offset < furthest { Int(last.offset) } else { furthest }
-  found = meeting.first_meeting(@ground, ray, reach)
+  found = meeting.first_meeting(@ground, ray, reach, @segment)
   if found is some(point) and (end is not some(last) or not is_past(@at, point, last)) {
     if point.offset > @boundary().offset { fail @boundary().stuck }
     return @land(point)
   }
 
   reached = @point_of(end else fail @boundary().stuck)
-  surface = @ground.point_at(reached.offset)
+  surface = @ground.point_at(reached.offset, @segment)
   if (surface.height - reached.height).sign() != -@depth.sign() { return @move_to(reached) }
 
   // Rounding the end took it through ground that the exact line was just short of. If that's a
@@ -222,7 +227,8 @@ fn Pen.move_to(edit self, point: Point) {
 
   if point == @at { return }
 
-  @depth = @ground.point_at(point.offset).height - point.height
+  @segment = @ground.segment_at(point.offset, @segment)
+  @depth = @ground.point_at(point.offset, @segment).height - point.height
   @at = point
   @outline.push(point)
 }

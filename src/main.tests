@@ -749,3 +749,27 @@ test "memory grows with what's printed, and not with the work behind it" with sc
     expect ran == CommandResult { stdout: printed }
   })
 }
+
+test "an endless loop of 20,000 empty attempts gives a reason" with scenarios {
+  section = "center height 100\nwhile 1<2 \{ {`try { } else `.repeat(20_000)}\{ } }"
+  run_within(64 << 20, section, "--at 0 --csv", ran => {
+    expect ran.exit_code == 1
+    expect ran.stdout.lines()[1..]
+      == [`0.000,,,,,,,,,,"both sides: line 2: the section hasn't ended after 10,000 steps"`]
+  })
+}
+
+test "empty attempts count toward the limit on steps" with scenarios {
+  section = """
+    center height 100; let n = 0
+    while n < station as pass \{ set n = n + 1; {`try { } else `.repeat(10)}\{ } }
+    slope down at 2h:1v
+    """
+  printed = """
+    station,ground,left_offset,left_height,right_offset,right_height,cut_area,fill_area,left_branch,right_branch,reason
+    2.000,surveyed,-4.000,98.000,4.000,98.000,0.000,8.000,pass; fallback; pass; fallback,pass; fallback; pass; fallback,
+    1000.000,,,,,,,,,,"both sides: line 2: the section hasn't ended after 10,000 steps"
+
+    """
+  expect_report(section, "2,-40,98 2,40,98 1000,-40,98 1000,40,98", "--csv", 1, printed)
+}

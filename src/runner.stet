@@ -158,7 +158,7 @@ fn gap_text(depth: Int) -> Text {
 
 fn Run.block(edit self, statements: [Statement]) {
   max_depth 500
-  claim @steps >= old @steps
+  claim @steps >= old @steps and @has_paid_for_undone(old self)
   claim (old @branch).labels().is_prefix_of(@branch.labels())
   claim pen.is_no_wider(@pen.right_of_way, old @pen.right_of_way)
   claim if has_met_mistake() { fails Halt }
@@ -190,7 +190,7 @@ fn Run.take_step(edit self, line: Int) {
 
 // Runs the arm if its condition holds, and returns whether it did.
 fn Run.try_arm(edit self, arm: Arm) -> Bool {
-  claim @steps >= old @steps
+  claim @steps >= old @steps and @has_paid_for_undone(old self)
   claim (old @branch).labels().is_prefix_of(@branch.labels())
   claim pen.is_no_wider(@pen.right_of_way, old @pen.right_of_way)
   claim if has_met_mistake() { fails Halt }
@@ -214,7 +214,7 @@ fn Run.try_arm(edit self, arm: Arm) -> Bool {
 
 // Keeps the first attempt that fits. If none does, it runs the fallback, or fails as the last did.
 fn Run.first_fit(edit self, attempts: [Attempt], fallback: Arm?) {
-  claim @steps >= old @steps
+  claim @steps >= old @steps and @has_paid_for_undone(old self)
   claim (old @branch).labels().is_prefix_of(@branch.labels())
   claim pen.is_no_wider(@pen.right_of_way, old @pen.right_of_way)
   claim if has_met_mistake() { fails Halt }
@@ -253,11 +253,14 @@ fn Run.first_fit(edit self, attempts: [Attempt], fallback: Arm?) {
 
 // The attempt is made in a run of its own, so one that fails changes nothing here but the steps.
 fn Run.attempt(edit self, attempt: Attempt) {
-  claim @steps >= old @steps
+  claim @steps >= old @steps and @has_paid_for_undone(old self)
   claim (old @branch).labels().is_prefix_of(@branch.labels())
   claim pen.is_no_wider(@pen.right_of_way, old @pen.right_of_way)
   claim if has_met_mistake() { fails Halt }
   claim if fails { identical(self, Run { ..old self, steps: @steps }) }
+
+  // No attempt is free, so the limit on steps limits the attempts too.
+  claim if succeeds or fails Misfit { @steps > old @steps }
 
   // One that's kept ends on the ground, and the section goes on from all that its statements left.
   claim if succeeds {
@@ -298,7 +301,7 @@ fn Run.attempt(edit self, attempt: Attempt) {
 }
 
 fn Run.perform(edit self, statement: Statement) {
-  claim @steps >= old @steps
+  claim @steps >= old @steps and @has_paid_for_undone(old self)
   claim (old @branch).labels().is_prefix_of(@branch.labels())
   claim pen.is_no_wider(@pen.right_of_way, old @pen.right_of_way)
   claim if has_met_mistake() { fails Halt }
@@ -452,6 +455,11 @@ spec fn has_met_mistake() -> Bool {
     or Run.perform failed TooDeep(_)
     or Run.draw failed Stuck.out_of_range
     or Run.take_step failed _
+}
+
+// The list of undone attempts has grown by no more than the steps that were taken.
+spec fn Run.has_paid_for_undone(self, earlier: Run) -> Bool {
+  @undone.size - earlier.undone.size <= @steps - earlier.steps
 }
 
 // The first so many attempts were all made, and didn't fit.

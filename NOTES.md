@@ -57,7 +57,8 @@
   `let` is worked out where it stands, even if nothing uses it.
 - A side that hasn't ended after 10,000 statements and loop passes gives a reason. So does one whose
   blocks and parts run 500 deep. Text that nests more than 100 deep is refused. A whole `try` is one
-  statement, as a whole `if` is, and the steps inside its undone attempts count too.
+  statement, as a whole `if` is, and the steps inside its undone attempts count too. An attempt with
+  no statements is one step, kept or not. An empty last `else` isn't an attempt, and takes none.
 - A section's line, and so its comment, ends at any of Unicode's line breaks, such as a lone CR.
 - A name can't be declared again while it's in scope, and a part can't call itself.
 - Each side starts with fresh variables.

@@ -21,7 +21,8 @@ pub data Halt { reason: Text }
 data Misfit { reason: Text }
 
 // A loop that never finds the ground has to end in a reason, like any other location. Each
-// statement and each pass of a loop is one step. A real section takes some tens.
+// statement, each pass of a loop and each attempt that has no statements is one step. A real
+// section takes some tens.
 const max_steps = 10_000
 
 // The pen always works rightward, so on the left its ground is a mirror image.
@@ -159,6 +160,7 @@ fn gap_text(depth: Int) -> Text {
 fn Run.block(edit self, statements: [Statement]) {
   max_depth 500
   claim @steps >= old @steps and @has_paid_for_undone(old self)
+  claim if (succeeds or fails Misfit) and not statements.is_empty() { @steps > old @steps }
   claim (old @branch).labels().is_prefix_of(@branch.labels())
   claim pen.is_no_wider(@pen.right_of_way, old @pen.right_of_way)
   claim if has_met_mistake() { fails Halt }
@@ -280,6 +282,8 @@ fn Run.attempt(edit self, attempt: Attempt) {
     (any Run.block(_, body) failed Misfit(_) { body == attempt.body })
       or any Run.block(ended, body) returned _ { body == attempt.body and ended.pen.depth != 0 }
   }
+
+  if attempt.body.is_empty() { @take_step(attempt.line) }
 
   // Its branch and its list start empty, or a loop of attempts would copy more on each pass.
   var trial = Run { ..self, branch: Branch.new(), undone: [] }

@@ -469,6 +469,27 @@ test "the steps in an undone attempt still count" {
     == "line 1: the section hasn't ended after 10,000 steps"
 }
 
+test "an empty attempt is one step, whether it's kept or not, and an empty `else` is none" {
+  (statements, steps) = each(
+    (`try {}`, 2),
+    (`try {} else try {}`, 2),
+    (`try { lane out 0 }`, 2),
+    (`try { try {} }`, 3),
+    (`try { refuse "no" } else {}`, 2),
+    (`wall up 1; try {} else try {} else {}; wall down 1`, 5),
+  )
+  filled = "center height 100" + "; lane out 0".repeat(9_999 - steps)
+  expect outcome("{filled}; {statements}", flat()) == "0.000 100.000 cut 0.000 fill 0.000"
+  expect outcome("{filled}; lane out 0; {statements}", flat())
+    == "line 1: the section hasn't ended after 10,000 steps"
+}
+
+test "an empty attempt that's a step too many is reported on its own line" {
+  filled = "center height 100" + "; lane out 0".repeat(9_997)
+  expect outcome("{filled}; try \{ refuse \"no\" }\nelse try \{}\nelse \{}", flat())
+    == "line 2: the section hasn't ended after 10,000 steps"
+}
+
 // These include the ends of each range, and numbers that have to be rounded.
 table Odd  | text: Str {
   zero     | "0"

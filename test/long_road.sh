@@ -68,6 +68,33 @@ END
     END { exit failed || NR != 1000002 }
   ' || { echo "wrong rows for 1,000 km of wall"; exit 1; }
 
+# Long branches over 10 km, which print 145 MB and 247 MB. Every location has the same stakes.
+printf 'station,offset,height\n0,-100,0\n0,100,0\n10000,-100,0\n10000,100,0\n' > wide.csv
+cat > flattest.section <<'END'
+center height 1; let w = 4; right of way 5
+while not grounded { try { lane out 4; slope down at w h:1v } else { set w = w - 0.01 } }
+END
+cat > rounded.section <<'END'
+center height 3; lane out 4
+while not grounded { if distance < 6 { slope out 0.02 at -10% } else { slope out 0.02 at -50% } }
+END
+for expected in "flattest 5.000" "rounded 11.600"; do
+  set -- $expected
+  stakes=$("$PROGRAM" "$1.section" wide.csv --every 1 --csv | cut -d, -f5 | grep -cx "$2")
+  [ "$stakes" = 10001 ] || { echo "wrong rows for $1.section"; exit 1; }
+done
+
+# Endless loops along a survey that has a point every 0.1.
+awk 'BEGIN {
+  print "station,offset,height"
+  for (i = -1000; i <= 1000; i++) printf "0,%.1f,0\n10000,%.1f,0\n", i / 10, i / 10
+}' > detailed.csv
+for piece in "shelf out 0" "slope up 0.01 at 1h:1v"; do
+  echo "center height 3; lane out 4; while not grounded { $piece }" > endless.section
+  reasons=$("$PROGRAM" endless.section detailed.csv --every 10 2> errors | grep -c "10,000 steps")
+  [ "$reasons" = 1001 ] || { echo "wrong rows for an endless $piece"; exit 1; }
+done
+
 # A crew mustn't take a part of the list for all of it.
 if [ -w /dev/full ]; then
   code=0

@@ -2,10 +2,7 @@
 
 ## Open questions about the spec
 
-- **What if `--setback` would put a stake beyond the right of way, or beyond the survey?** Moving it
-  there would break rule 7 or rule 2, and moving it less would break rule 10. So the location gets a
-  reason and no stakes, though it has a result without the option. A `try` doesn't fall back to make
-  room, which would break rule 11. If crews may stake outside the right of way, rule 7 has to change.
+None.
 
 ## Rules that must always hold
 
@@ -59,11 +56,15 @@
   blocks and parts run 500 deep. Text that nests more than 100 deep is refused. A whole `try` is one
   statement, as a whole `if` is, and the steps inside its undone attempts count too. An attempt with
   no statements is one step, kept or not. An empty last `else` isn't an attempt, and takes none.
+- A piece's time grows with the ground points that it passes, even in an attempt that's undone. So an
+  endless loop of attempts that each run to the survey's edge is slower on a detailed survey.
 - A section's line, and so its comment, ends at any of Unicode's line breaks, such as a lone CR.
 - A name can't be declared again while it's in scope, and a part can't call itself.
 - Each side starts with fresh variables.
 - A side that entered no arm, loop or kept attempt has the branch `none`.
 - Areas are measured to the section's own outline, with no allowance for pavement or topsoil.
+- Only digits make a whole number in a station such as `1+200`, so `1.0+200` is a sum. But any `+` in
+  a longer sum can be refused, as the second is in `0.5+10+20`.
 - A survey is refused if a station has only one point, or two heights at one offset. Give a cliff a
   small width. Column names ignore case, and other columns are ignored.
 - Rows are printed together at the end. Until then, CSV takes about as much memory as it prints, and a

@@ -157,7 +157,7 @@ These are proved:
 
 - **Locations.** The report has one row for each station that the options ask for, in order, and no
   others. `--every` is refused just when it runs backward or takes more than a million steps.
-  Working out the rows always ends. A row has a reason only if that station has no ground, or if a
+  Working out each row always ends. A row has a reason only if that station has no ground, or if a
   side that was asked for got no stake from the section, or has no room for the setback.
 - **Stakes.** A result has a stake for each side that was asked for. It's on that side of the center
   line, and on the survey's ground at the row's station, within the surveyed width.
@@ -178,7 +178,8 @@ These are proved:
   labels and right of way. A later attempt or the last `else` is only used if each earlier attempt was
   made, and had a statement that didn't fit or ended off the ground. A side has no stake if a
   statement in any attempt, kept or not, fails for its arithmetic, a bad size, slant or right of way,
-  a height out of range, or the limits on steps and nesting.
+  a height out of range, or the limits on steps and nesting. Every attempt that's kept or undone
+  takes at least one step, so a side never holds more undone attempts than it has taken steps.
 - **Setback.** A stake is exactly the setback further out than the end of its side's last piece, at
   the ground's height there. A location that has a result with a setback also has one without it, with
   the same areas, branch and undone attempts. A section that ends on the ground is only refused its
@@ -214,6 +215,8 @@ These are only tested:
 - The text of the branch, with its counts such as `x2`, the wording of the reasons and the headings,
   and what `--why` lists.
 - The table's last column for a result, and laying the table's cells out as lines.
+- That a long road with long branches takes at most three times the memory that it prints, and that
+  a piece takes about as long however much ground is beyond its size or the right of way.
 - That nothing else crashes, and that reading the files ends.
 
 The tests compare whole locations, generated statements, fallbacks and setbacks, and the printed table

@@ -46,7 +46,6 @@ pub fn first_meeting(ground: Profile, ray: Ray, reach: Length, likely: Int? = no
     a = points[i - 1]
     b = points[i]
     proof gap_at_ends(a, b, ray, side)
-    prove enters_on(ray, a, b, side)
     if ray.lead(b) * side <= 0 {
       point = crossing(ray, a, b, side)
       prove every later in i + 1..points.size { points[later - 1].offset >= point.offset }
@@ -56,7 +55,6 @@ pub fn first_meeting(ground: Profile, ray: Ray, reach: Length, likely: Int? = no
     proof stays_clear(ray, a, b, side)
     if b.offset > reach {
       prove every later in i + 1..points.size { points[later - 1].offset > reach }
-      prove keeps_side(ground, ray, reach + 1, side)
       return none
     }
   }

@@ -47,7 +47,8 @@ left: the setback crosses the right of way at offset -14.000
 
 A CSV file with the columns `station`, `offset` and `height`, and a row for each ground point, in any
 order. Offsets are negative left of the center line. Use one unit throughout, such as meters or feet.
-The ground runs straight between points, and is blended between one profile and the next.
+The ground runs straight between points, and is blended between one profile and the next. The row of
+a location between two profiles says `interpolated`.
 
 Each row has to be on one line. A survey is refused if a quoted cell, even a heading, holds a line
 feed or a carriage return, and the message names the line where that quote opens. So write out a note
@@ -201,7 +202,8 @@ These are proved:
 over the rounded ground. Each piece's end is rounded to a millionth, and a blended height can be off
 by a millionth. So a slope that would only just touch a peak can miss it, and go on to a meeting much
 further out, and one that would only just miss it can stop there. A millionth can also decide `cut`,
-`fill` or `grounded`, or whether an attempt fits, and so the branch. NOTES.md has examples.
+`fill` or `grounded`, or whether an attempt fits, and so the branch. For example, a slope down at
+3h:1v from height 10 passes offset 2 at 9⅓, so it misses a peak that's blended to 9.333333.
 
 These are only tested:
 

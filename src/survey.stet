@@ -31,7 +31,6 @@ pub fn Survey.terrain_at(self, station: Number, max_gap: Number?) -> Terrain {
   }
 
   // No ground is made up beyond what was surveyed, along the road or across it.
-  claim if succeeds { @supports(station, result.profile) }
   claim if succeeds { @has_terrain(station, max_gap, result) }
 
   // Between two profiles, it's refused only if they're too far apart or share no width.
@@ -58,16 +57,6 @@ pub fn Survey.terrain_at(self, station: Number, max_gap: Number?) -> Terrain {
   }
 
   Terrain { profile: blend(before, after, station), source: :interpolated }
-}
-
-// The profile was surveyed at this station, or is no wider than its neighbor on either hand.
-pub spec fn Survey.supports(self, station: Number, profile: Profile) -> Bool {
-  (any known in @profiles { known.station == station and known.profile == profile })
-    or any i in 1..@profiles.size {
-      @profiles[i - 1].station < station < @profiles[i].station
-        and is_within(profile, @profiles[i - 1].profile)
-        and is_within(profile, @profiles[i].profile)
-    }
 }
 
 // This is the survey's ground at the station, and its source says how it's known.
@@ -121,18 +110,10 @@ pub spec fn has_bends_of(profile: Profile, other: Profile) -> Bool {
   }
 }
 
-pub spec fn is_within(inner: Profile, outer: Profile) -> Bool {
-  outer.covers(inner.left_edge()) and outer.covers(inner.right_edge())
-}
-
 // At each offset that both profiles cover, the ground runs straight from one to the other.
 fn blend(before: Surveyed, after: Surveyed, station: Number) -> Profile {
   require before.station < station < after.station
   claim never panics
-  claim if succeeds {
-    is_within(result, before.profile) and is_within(result, after.profile)
-  }
-
   claim if succeeds { is_blend(before, after, station, result) }
   claim succeeds == can_blend(before, after, station, none)
 

@@ -10,7 +10,7 @@ import ./section { Side }
 const survey_edge = 9
 
 type Small = Int where 1 <= it <= 3
-type Boundary = Int where 0 <= it <= survey_edge + 1
+type RightOfWay = Int where 0 <= it <= survey_edge + 1
 type Steps = List<Step> where it.size <= 3
 type Attempts = List<Attempt> where 1 <= it.size <= 3
 
@@ -23,7 +23,7 @@ type Step =
   | curb
   | slope(Small)
   | wall_up
-  | right_of_way(Boundary)
+  | right_of_way(RightOfWay)
   | refuse
   | divide_by_zero
   | twice(Steps)
@@ -50,7 +50,7 @@ fn step_source(step: Step, nesting: Int) -> Text {
     :curb => "curb up 1"
     :slope(run) => "slope down at {run}h:1v"
     :wall_up => "wall up until ground"
-    :right_of_way(boundary) => "right of way {boundary}"
+    :right_of_way(right_of_way) => "right of way {right_of_way}"
     :refuse => `refuse "no"`
     :divide_by_zero => "lane out 1 / 0"
     :twice(body) => {
@@ -74,7 +74,7 @@ data Model {
   height: Int = 2,
   width: Int = 1,
   fill: F64 = 0.0,
-  boundaries: List<Int> = [],
+  rights_of_way: List<Int> = [],
   labels: List<Text> = [],
   undone: List<Text> = [],
 }
@@ -83,7 +83,7 @@ fn Model.offset(self, distance: Int) -> Text { "{distance * @sign}.000" }
 
 fn Model.reach(self, kind: Str, across: Int) -> Int {
   end = @distance + across
-  if @boundaries.min() is some(nearest) and end > nearest and not (survey_edge < nearest) {
+  if @rights_of_way.min() is some(nearest) and end > nearest and not (survey_edge < nearest) {
     fail Stop { reason: "the {kind} crosses the right of way at offset {@offset(nearest)}" }
   }
 
@@ -112,10 +112,10 @@ fn Model.follow(edit self, steps: [Step], nesting: Int) {
       :curb => @height += 1
       :slope(run) => @draw("slope", run * @height, 0)
       :wall_up => if @height > 0 { fail Stop { reason: "the wall heads away from the ground" } }
-      :right_of_way(boundary) if boundary < @distance => fail Stop {
-        reason: "the section is already past the right of way at offset {@offset(boundary)}",
+      :right_of_way(right_of_way) if right_of_way < @distance => fail Stop {
+        reason: "the section is already past the right of way at offset {@offset(right_of_way)}",
       }
-      :right_of_way(boundary) => @boundaries.push(boundary)
+      :right_of_way(right_of_way) => @rights_of_way.push(right_of_way)
       :refuse => fail Stop { reason: "no" }
       :divide_by_zero => fail Stop { reason: "division by zero", is_mistake: true }
       :twice(body) => for _ in 0..2 { @enter("pass", body, nesting) }
@@ -183,13 +183,13 @@ test "any statements match the model" (steps: Steps, side: Side) {
 
 // The last lane shows the variable and the right of way that the `try` left.
 test "a `try` and what follows it match the model" (
-  boundary: Boundary,
+  right_of_way: RightOfWay,
   attempts: Attempts,
   fallback: Steps,
   side: Side,
 ) {
   steps: List<Step> = [
-    :right_of_way(each(boundary, survey_edge + 1)),
+    :right_of_way(each(right_of_way, survey_edge + 1)),
     :first_fit(attempts, each(none, fallback, [])),
     :lane,
   ]
@@ -200,12 +200,12 @@ test "a `try` and what follows it match the model" (
 test "a setback after a `try` matches the model" (
   attempts: Attempts,
   fallback: Steps,
-  boundary: Boundary,
+  right_of_way: RightOfWay,
   side: Side,
 ) {
   steps: List<Step> = [
     :first_fit(attempts, fallback),
-    :right_of_way(each(boundary, survey_edge + 1)),
+    :right_of_way(each(right_of_way, survey_edge + 1)),
   ]
   for setback in 1..=survey_edge + 1 {
     expect actual(steps, side, setback) == modeled(steps, side, setback)

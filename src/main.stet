@@ -5,7 +5,7 @@ import cli
 import io
 import scan
 import system
-import ./numbers { Gap, Number }
+import ./numbers { NonNegative, Number }
 import ./parser
 import ./report { Report }
 import ./section { Section, Side }
@@ -17,17 +17,17 @@ import ./survey_file { BadSurvey }
 // Runs a road's cross-section along a survey, and prints where its stakes go. With neither --every
 // nor --at, it does each surveyed station.
 data Options {
-  section: cli.File,  // the cross-section
-  survey: cli.File,   // a CSV file with the columns station, offset and height
-  every: Step?,       // stake at this interval, and at the last station
-  from: Number?,      // where --every starts (the first surveyed station by default)
-  to: Number?,        // where --every ends (the last surveyed station by default)
-  at: List<Number>,   // stake at this station too
-  max_gap: Gap?,      // don't blend the ground between profiles that are further apart
-  setback: Gap = 0,   // put each stake this much further out than the edge of the earthworks
-  side: Side?,        // do only this side
-  csv: Bool,          // print CSV in place of a table
-  why: Bool,          // add a column that says why each undone attempt didn't fit
+  section: cli.File,         // the cross-section
+  survey: cli.File,          // a CSV file with the columns station, offset and height
+  every: Stride?,            // stake at this interval, and at the last station
+  from: Number?,             // where --every starts (the first surveyed station by default)
+  to: Number?,               // where --every ends (the last surveyed station by default)
+  at: List<Number>,          // stake at this station too
+  max_gap: NonNegative?,     // don't blend the ground between profiles that are further apart
+  setback: NonNegative = 0,  // put each stake this much further out than the edge of the earthworks
+  side: Side?,               // do only this side
+  csv: Bool,                 // print CSV in place of a table
+  why: Bool,                 // add a column that says why each undone attempt didn't fit
 } where every is not none or from is none and to is none, "--from and --to need --every"
 
 Options is cli.Cli {
@@ -42,7 +42,7 @@ Options is cli.Cli {
   side as "--side"
 }
 
-type Step = Number where it > 0, "has to be more than 0"
+type Stride = Number where it > 0, "has to be more than 0"
 
 data BadInput { message: Text }
 
@@ -67,12 +67,12 @@ fn requested_stations(options: Options, ground: Survey) -> List<Number> {
     result.size <= max(ground.profiles.size, options.at.size + 1_000_001)
   }
 
-  // Only an --every is refused, if it runs backward or takes more than a million steps.
+  // Only an --every is refused, if it runs backward or takes more than a million strides.
   spec length =
     (options.to else ground.last_station()).units - (options.from else ground.first_station()).units
-  claim fails == (options.every is some(stride) and not (0 <= length <= 1_000_000 * stride.units))
+  claim fails == (options.every is some(given) and not (0 <= length <= 1_000_000 * given.units))
 
-  step = options.every else {
+  stride = options.every else {
     if options.at.is_empty() { return ground.profiles.map(known => known.station) }
     return stations.list(options.at, none)
   }
@@ -85,13 +85,13 @@ fn requested_stations(options: Options, ground: Survey) -> List<Number> {
     }
   }
 
-  if not stations.is_within_limit(from, to, step) {
+  if not stations.is_within_limit(from, to, stride) {
     fail BadInput {
-      message: "--every would take more than {stations.max_steps.with_commas()} steps from {numbers.exact_text(from)} to {numbers.exact_text(to)}",
+      message: "--every would take more than {stations.max_strides.with_commas()} steps from {numbers.exact_text(from)} to {numbers.exact_text(to)}",
     }
   }
 
-  stations.list(options.at, Interval { from, to, step })
+  stations.list(options.at, Interval { from, to, stride })
 }
 
 // The list has each station that the options ask for once, in order, and no others.
@@ -102,12 +102,12 @@ spec fn Options.asks_for_just(self, ground: Survey, list: [Number]) -> Bool {
 
 spec fn Options.asks_for(self, ground: Survey, station: Number) -> Bool {
   if @at.has(station) { return true }
-  step = @every
+  stride = @every
     else return @at.is_empty() and any known in ground.profiles { known.station == station }
 
   from = @from else ground.profiles[0].station
   to = @to else ground.profiles[ground.profiles.size - 1].station
-  station == to or from <= station < to and (station.units - from.units) % step.units == 0
+  station == to or from <= station < to and (station.units - from.units) % stride.units == 0
 }
 
 // Returns the exit code.
@@ -131,7 +131,7 @@ fn run(options: Options) -> u8 {
     }
   }
 
-  // However wrong a station or a step is, it can't multiply the rows without limit.
+  // However wrong a station or a stride is, it can't multiply the rows without limit.
   claim before make_report(job, list, _) {
     list.size <= max(job.survey.profiles.size, options.at.size + 1_000_001)
   }

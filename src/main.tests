@@ -101,13 +101,13 @@ test "the table puts each branch with its own side" with scenarios {
 type Ten = Int where -2 <= it <= 12
 type Tens = List<Ten> where it.size <= 4
 
-data Every { step: Stride, from: Ten?, to: Ten? }
-type Stride = Int where 1 <= it <= 5
+data Every { stride: TensApart, from: Ten?, to: Ten? }
+type TensApart = Int where 1 <= it <= 5
 
 fn options_text(singles: Tens, interval: Every?) -> Text {
   var text = singles.map(station => " --at {10 * station}").join("")
   range = interval else return text
-  text.add(" --every {10 * range.step}")
+  text.add(" --every {10 * range.stride}")
   if range.from is some(from) { text.add(" --from {10 * from}") }
   if range.to is some(to) { text.add(" --to {10 * to}") }
   text
@@ -123,7 +123,7 @@ fn wanted_stations(singles: Tens, interval: Every?) -> List<Int>? {
 
     while next < to {
       wanted.add(next)
-      next += range.step
+      next += range.stride
     }
 
     wanted.add(to)

@@ -3,8 +3,8 @@
 // A station, or a value in a section's arithmetic.
 pub type Number = Decimal(6)
 
-// The distance between two profiles, or between a stake and the earthworks.
-pub type Gap = Number where it >= 0, "can't be negative"
+// A distance that an option gives, such as a setback or the widest gap between two profiles.
+pub type NonNegative = Number where it >= 0, "can't be negative"
 
 // An offset or a height, in millionths. With this range, a product of three fits in an i128, which
 // lets the geometry decide exactly which side of the ground a slope is on.

@@ -213,8 +213,8 @@ fn Parser.arm(edit self) -> (Arm, Text) {
   (Arm { condition, label, body: @block() }, written)
 }
 
-fn Parser.label(edit self, fallback: Str) -> Text {
-  if not @input.eat("as") { return fallback }
+fn Parser.label(edit self, default_label: Str) -> Text {
+  if not @input.eat("as") { return default_label }
   if @input.peek().kind is not :word { fail @input.expected("a word to name this branch") }
   @input.next().text
 }

@@ -1,7 +1,7 @@
 // Draws one side of a section, piece by piece, from the center line to the right.
 import ./ground { Point, Profile, is_on_ground }
 import ./meeting { Gradient, Ray, is_clear_before, is_on_ray }
-import ./numbers { Gap, Length }
+import ./numbers { Length, NonNegative }
 
 part proofs/pen
 
@@ -44,7 +44,7 @@ pub type Pen {
 // Where a piece would end if nothing stopped it, which may be out of a Point's range.
 data Target { offset: i128, height: i128 }
 
-// The furthest that a piece may go, and why one that would go further can't.
+// The nearer of the right of way and the survey's edge, and why a piece can't go past it.
 data Boundary { offset: Length, stuck: Stuck }
 
 // Returns a pen on the ground at the center line, or none if that wasn't surveyed.
@@ -68,16 +68,16 @@ pub fn Pen.start_at(edit self, height: Length) {
 }
 
 // Keeps all later pieces within this distance. Returns false if the pen is already further out.
-pub fn Pen.keep_within(edit self, boundary: Distance) -> Bool {
-  claim result == (@at.offset <= boundary)
+pub fn Pen.keep_within(edit self, distance: Distance) -> Bool {
+  claim result == (@at.offset <= distance)
   claim if result {
-    @right_of_way == min(boundary, (old @right_of_way) else boundary)
+    @right_of_way == min(distance, (old @right_of_way) else distance)
   }
 
   claim if not result { identical(self, old self) }
 
-  if @at.offset > boundary { return false }
-  @right_of_way = min(boundary, @right_of_way else boundary)
+  if @at.offset > distance { return false }
+  @right_of_way = min(distance, @right_of_way else distance)
   true
 }
 
@@ -89,7 +89,7 @@ pub fn Pen.draw(edit self, gradient: Gradient, extent: Extent) {
 
   // It's only stopped by the nearer of the right of way and the edge, and only if it would pass it.
   spec end = target(old @at, gradient, extent).offset
-  claim if fails Stuck.crossed(boundary) { @is_stopped_by(boundary) and end > boundary }
+  claim if fails Stuck.crossed(right_of_way) { @is_stopped_by(right_of_way) and end > right_of_way }
   claim if fails Stuck.left_survey { @is_edge_nearer() and end > @ground.right_edge() }
 
   @move_to(@point_of(target(@at, gradient, extent)))
@@ -109,10 +109,10 @@ pub fn Pen.seek(edit self, gradient: Gradient, limit: Extent?) {
 
   // It only crosses the right of way if neither the ground nor its limit would end it by then.
   claim if fails Stuck.left_survey { @is_edge_nearer() }
-  claim if fails Stuck.crossed(boundary) {
-    @is_stopped_by(boundary)
-      and is_clear_before(@ground, Ray { start: old @at, gradient }, boundary + 1)
-      and (if limit is some(extent) { target(old @at, gradient, extent).offset > boundary })
+  claim if fails Stuck.crossed(right_of_way) {
+    @is_stopped_by(right_of_way)
+      and is_clear_before(@ground, Ray { start: old @at, gradient }, right_of_way + 1)
+      and (if limit is some(extent) { target(old @at, gradient, extent).offset > right_of_way })
   }
 
   claim if fails {
@@ -184,7 +184,7 @@ pub fn Pen.seek_plumb(edit self, way: Plumb, limit: Distance?) {
 }
 
 // Returns where the stake goes, which is on the ground and this much further out. It draws nothing.
-pub fn Pen.stake(self, setback: Gap) -> Point {
+pub fn Pen.stake(self, setback: NonNegative) -> Point {
   proved require @depth == 0
   claim never panics
   claim if succeeds {
@@ -193,7 +193,7 @@ pub fn Pen.stake(self, setback: Gap) -> Point {
 
   // It's only stopped by the nearer of the right of way and the edge, and only if it would pass it.
   claim succeeds == @has_room(setback)
-  claim if fails Stuck.crossed(boundary) { @is_stopped_by(boundary) }
+  claim if fails Stuck.crossed(right_of_way) { @is_stopped_by(right_of_way) }
   claim if fails Stuck.left_survey { @is_edge_nearer() }
 
   // On a cliff, the meeting's height may be far from the ground's at its rounded offset.
@@ -204,7 +204,6 @@ pub fn Pen.stake(self, setback: Gap) -> Point {
   @ground.point_at(@at.offset + setback.units)
 }
 
-// Returns the right of way, unless the survey's edge is nearer.
 fn Pen.boundary(self) -> Boundary {
   edge = @ground.right_edge()
   if @right_of_way is some(offset) and offset <= edge {
@@ -272,25 +271,25 @@ pub spec fn can_reach(gradient: Gradient, extent: Extent) -> Bool {
 
 // The offset is no further out than the right of way, if there is one.
 pub spec fn is_within(right_of_way: Distance?, offset: Int) -> Bool {
-  right_of_way is not some(boundary) or offset <= boundary
+  right_of_way is not some(distance) or offset <= distance
 }
 
 // A right of way is never lifted, or moved further out.
 pub spec fn is_no_wider(later: Distance?, earlier: Distance?) -> Bool {
-  earlier is not some(boundary) or later is some(nearest) and nearest <= boundary
+  earlier is not some(distance) or later is some(nearest) and nearest <= distance
 }
 
-pub spec fn Pen.has_room(self, setback: Gap) -> Bool {
+pub spec fn Pen.has_room(self, setback: NonNegative) -> Bool {
   offset = @at.offset + setback.units
   is_within(@right_of_way, offset) and offset <= @ground.right_edge()
 }
 
-spec fn Pen.is_stopped_by(self, boundary: Distance) -> Bool {
-  @right_of_way == boundary and boundary <= @ground.right_edge()
+spec fn Pen.is_stopped_by(self, right_of_way: Distance) -> Bool {
+  @right_of_way == right_of_way and right_of_way <= @ground.right_edge()
 }
 
 spec fn Pen.is_edge_nearer(self) -> Bool {
-  @right_of_way is not some(boundary) or @ground.right_edge() < boundary
+  @right_of_way is not some(right_of_way) or @ground.right_edge() < right_of_way
 }
 
 // An outline starts on the center line, never turns back, and stays within the survey.

@@ -4,7 +4,7 @@ import ./formula { Formula, Place }
 import ./branch { Branch }
 import ./ground { Point, Profile, is_on_ground }
 import ./meeting { Gradient, Ray }
-import ./numbers { Gap, Length, Number }
+import ./numbers { Length, NonNegative, Number }
 import ./pen { Distance, Extent, Pen, Plumb, Stuck }
 import ./section { Arm, Attempt, Heading, Part, Piece, Section, Side, Slant, Statement }
 
@@ -42,7 +42,7 @@ pub fn stake_side(
   station: Number,
   side: Side,
   ground: Profile,
-  setback: Gap = 0,
+  setback: NonNegative = 0,
 ) -> Staked fails Halt {
   // No stake is invented.
   claim if succeeds {
@@ -133,7 +133,7 @@ pub fn stake_side(
   }
 
   if run.pen.depth != 0 {
-    fail Halt { reason: "the section ends {gap_text(run.pen.depth)}" }
+    fail Halt { reason: "the section ends {depth_text(run.pen.depth)}" }
   }
 
   // The section is over, so no `try` falls back to make room for the setback.
@@ -152,9 +152,9 @@ pub fn stake_side(
 fn halt(line: Int, reason: Str) -> Halt { Halt { reason: "line {line}: {reason}" } }
 fn misfit(line: Int, reason: Str) -> Misfit { Misfit { reason: "line {line}: {reason}" } }
 
-fn gap_text(depth: Int) -> Text {
-  gap = numbers.exact_text(Number.units(depth.abs()))
-  "{gap} {if depth > 0 { "below" } else { "above" }} the ground"
+fn depth_text(depth: Int) -> Text {
+  amount = numbers.exact_text(Number.units(depth.abs()))
+  "{amount} {if depth > 0 { "below" } else { "above" }} the ground"
 }
 
 fn Run.block(edit self, statements: [Statement]) {
@@ -191,7 +191,7 @@ fn Run.take_step(edit self, line: Int) {
 }
 
 // Runs the arm if its condition holds, and returns whether it did.
-fn Run.try_arm(edit self, arm: Arm) -> Bool {
+fn Run.enter_arm(edit self, arm: Arm) -> Bool {
   claim @steps >= old @steps and @has_paid_for_undone(old self)
   claim (old @branch).labels().is_prefix_of(@branch.labels())
   claim pen.is_no_wider(@pen.right_of_way, old @pen.right_of_way)
@@ -232,7 +232,7 @@ fn Run.first_fit(edit self, attempts: [Attempt], fallback: Arm?) {
             }
         } else {
           fallback is some(arm)
-            and any Run.try_arm(ended, made) returned _ { made == arm and identical(self, ended) }
+            and any Run.enter_arm(ended, made) returned _ { made == arm and identical(self, ended) }
         }
     }
   }
@@ -250,7 +250,7 @@ fn Run.first_fit(edit self, attempts: [Attempt], fallback: Arm?) {
     return
   }
 
-  if fallback is some(arm) { _ = @try_arm(arm) }
+  if fallback is some(arm) { _ = @enter_arm(arm) }
 }
 
 // The attempt is made in a run of its own, so one that fails changes nothing here but the steps.
@@ -294,7 +294,7 @@ fn Run.attempt(edit self, attempt: Attempt) {
 
   @steps = trial.steps
   if trial.pen.depth != 0 {
-    fail misfit(attempt.line, "the attempt ends {gap_text(trial.pen.depth)}")
+    fail misfit(attempt.line, "the attempt ends {depth_text(trial.pen.depth)}")
   }
 
   @pen = take trial.pen
@@ -319,9 +319,9 @@ fn Run.perform(edit self, statement: Statement) {
 
   // A right of way takes effect where it was written, unless there's a nearer one already.
   claim if succeeds and statement.action is :right_of_way(distance) {
-    millionths((old self).place(), distance) is some(boundary)
+    millionths((old self).place(), distance) is some(written)
       and @pen.right_of_way is some(nearest)
-      and nearest == min(boundary, (old @pen.right_of_way) else boundary)
+      and nearest == min(written, (old @pen.right_of_way) else written)
   }
 
   // A piece is drawn as it was written, from where the last one ended.
@@ -339,10 +339,10 @@ fn Run.perform(edit self, statement: Statement) {
     :center(height) => @pen.start_at(@length(height))
     :right_of_way(distance) => @keep_within(distance, statement.line)
     :choose(arms) => for arm in arms {
-      if @try_arm(arm) { break }
+      if @enter_arm(arm) { break }
     }
     :first_fit(attempts, fallback) => @first_fit(attempts, fallback)
-    :repeat(arm) => while @try_arm(arm) {
+    :repeat(arm) => while @enter_arm(arm) {
       decreases max(max_steps - @steps, 0)
 
       @take_step(statement.line)
@@ -394,11 +394,11 @@ fn Run.distance(self, formula: Formula) -> Distance {
 }
 
 fn Run.keep_within(edit self, formula: Formula, line: Int) {
-  boundary = Distance.of(@length(formula)) else fail BadNumber.negative_right_of_way
-  if not @pen.keep_within(boundary) {
+  right_of_way = Distance.of(@length(formula)) else fail BadNumber.negative_right_of_way
+  if not @pen.keep_within(right_of_way) {
     fail misfit(
       line,
-      "the section is already past the right of way at offset {@offset_text(boundary)}",
+      "the section is already past the right of way at offset {@offset_text(right_of_way)}",
     )
   }
 }
@@ -444,7 +444,8 @@ fn Run.describe(self, stuck: Stuck, name: Str, seeks: Bool) -> Text {
     :left_survey if seeks =>
       "the {name} leaves the survey at offset {edge} before it meets the ground"
     :left_survey => "the {name} leaves the survey at offset {edge}"
-    :crossed(boundary) => "the {name} crosses the right of way at offset {@offset_text(boundary)}"
+    :crossed(right_of_way) =>
+      "the {name} crosses the right of way at offset {@offset_text(right_of_way)}"
     :away_from_ground => "the {name} heads away from the ground"
     :out_of_range => "the {name} reaches a height beyond 1,000,000"
   }

@@ -213,7 +213,7 @@ test "a right of way can't be behind the section, negative or too large" {
 }
 
 // Returns the right stake to the millionth, or the reason.
-fn set_back(source: Str, ground: Profile, setback: Gap) -> Text {
+fn set_back(source: Str, ground: Profile, setback: NonNegative) -> Text {
   staked = stake_side(parser.parse(source), 0, :right, ground, setback) catch Halt(e) {
     return e.reason
   }
@@ -226,7 +226,7 @@ test "a setback may end at the right of way or the survey's edge, and is never c
   free = "center height 100; lane out 4"
   expect set_back(each(fenced, free), flat(), 46) == "50.000000 100.000000"
 
-  too_far: Gap = each(46.000001, 1_000_001, Number.units(Int.max_value()))
+  too_far: NonNegative = each(46.000001, 1_000_001, Number.units(Int.max_value()))
   expect set_back(fenced, flat(), too_far)
     == "the setback crosses the right of way at offset 50.000"
   expect set_back(free, flat(), too_far) == "the setback leaves the survey at offset 50.000"

@@ -1,7 +1,7 @@
 // Gives each location a result or a reason.
 import ./areas { Areas }
 import ./ground { Profile, is_on_ground }
-import ./numbers { Gap, Number }
+import ./numbers { NonNegative, Number }
 import ./runner { Halt, Staked }
 import ./section { Section, Side }
 import ./survey { Source, Survey, Terrain }
@@ -12,7 +12,7 @@ pub data Job {
   survey: Survey,
   max_gap: Number? = none,
   only: Side? = none,
-  setback: Gap = 0,
+  setback: NonNegative = 0,
 }
 
 pub data Row { station: Number, outcome: Outcome }
@@ -60,7 +60,7 @@ fn Job.outcome_on(self, station: Number, terrain: Terrain) -> Outcome {
       and (if stakes.right is some(right) { is_on_ground(terrain.profile, right.stake) })
   }
 
-  match (@attempt(station, :left, terrain), @attempt(station, :right, terrain)) {
+  match (@side_outcome(station, :left, terrain), @side_outcome(station, :right, terrain)) {
     (:done(left), :done(right)) => :result(Stakes { source: terrain.source, left, right })
     (:halted(left), :done(_)) => :reason("left: {left}")
     (:done(_), :halted(right)) => :reason("right: {right}")
@@ -69,9 +69,10 @@ fn Job.outcome_on(self, station: Number, terrain: Terrain) -> Outcome {
   }
 }
 
-type Attempt = done(Staked?) | halted(Text)
+// A side that wasn't asked for is done, with no stake.
+type SideOutcome = done(Staked?) | halted(Text)
 
-fn Job.attempt(self, station: Number, side: Side, terrain: Terrain) -> Attempt {
+fn Job.side_outcome(self, station: Number, side: Side, terrain: Terrain) -> SideOutcome {
   if @only is some(wanted) and wanted != side { return :done(none) }
 
   staked = runner.stake_side(@section, station, side, terrain.profile, @setback) catch Halt(halt) {

@@ -1,9 +1,8 @@
 // Checks generated attempts, rights of way and setbacks against a model that's written from their
 // rules. The road is above level ground, and every corner is at a whole offset and height.
 import ./areas
-import ./helpers { profile }
+import ./helpers { model_branch, profile, stake_of }
 import ./numbers
-import ./parser
 import ./runner { Halt }
 import ./section { Side }
 
@@ -150,26 +149,18 @@ fn Model.first_fit(edit self, attempts: [Attempt], fallback: Steps?, nesting: In
   @enter("fallback", fallback else fail Stop { reason }, nesting)
 }
 
-fn Model.branch(self) -> Text {
-  if @labels.is_empty() { return "none" }
-  @labels
-    .chunks_by(label => copy label)
-    .map(same => if same.size == 1 { copy same[0] } else { "{same[0]} x{same.size}" })
-    .join("; ")
-}
-
 fn modeled(steps: [Step], side: Side, setback: Int = 0) -> List<Text> {
   var model = Model { sign: if side is :left { -1 } else { 1 } }
   model.follow(steps, 0) catch Stop(stop) { return ["line 1: {stop.reason}"] }
   stake = model.reach("setback", setback) catch Stop(stop) { return [stop.reason] }
-  [model.offset(stake), model.fill.to_fixed(3), model.branch()] + model.undone
+  [model.offset(stake), model.fill.to_fixed(3), model_branch(model.labels)] + model.undone
 }
 
 fn actual(steps: [Step], side: Side, setback: Size = 0) -> List<Text> {
   opening = "let width = 1; let count0 = 0; let count1 = 0; let count2 = 0; center height 2"
-  section = parser.parse("{opening}; {source_of(steps, 0)}; wall down until ground")
+  source = "{opening}; {source_of(steps, 0)}; wall down until ground"
   ground = profile([(-numbers.Number(survey_edge), 0), (numbers.Number(survey_edge), 0)])
-  staked = runner.stake_side(section, 0, side, ground, numbers.Number(setback)) catch Halt(halt) {
+  staked = stake_of(source, ground, side, setback: numbers.Number(setback)) catch Halt(halt) {
     return [halt.reason]
   }
 

@@ -1,13 +1,12 @@
 import runtime
 import scan
-import ./helpers { profile }
-import ./parser
+import ./helpers { model_branch, profile, stake_of }
 
 fn flat() -> Profile { profile([(-40, 100), (50, 100)]) }
 fn hillside() -> Profile { profile([(-40, 90), (40, 110)]) }
 
 fn outcome(source: Str, ground: Profile, side: Side = :right, station: Number = 0) -> Text {
-  staked = stake_side(parser.parse(source), station, side, ground) catch Halt(e) { return e.reason }
+  staked = stake_of(source, ground, side, station) catch Halt(e) { return e.reason }
   offset = numbers.rounded_text(staked.stake.offset)
   height = numbers.rounded_text(staked.stake.height)
   "{offset} {height} cut {areas.text(staked.areas.cut)} fill {areas.text(staked.areas.fill)}"
@@ -214,10 +213,7 @@ test "a right of way can't be behind the section, negative or too large" {
 
 // Returns the right stake to the millionth, or the reason.
 fn set_back(source: Str, ground: Profile, setback: NonNegative) -> Text {
-  staked = stake_side(parser.parse(source), 0, :right, ground, setback) catch Halt(e) {
-    return e.reason
-  }
-
+  staked = stake_of(source, ground, setback: setback) catch Halt(e) { return e.reason }
   "{Number.units(staked.stake.offset).text()} {Number.units(staked.stake.height).text()}"
 }
 
@@ -239,7 +235,7 @@ test "a stake on a cliff's face stays there unless it's set back" {
 }
 
 fn branch_of(source: Str, ground: Profile, side: Side = :right) -> Text {
-  stake_side(parser.parse(source), 0, side, ground).branch.text()
+  stake_of(source, ground, side).branch.text()
 }
 
 test "a hillside is cut on one side and filled on the other" {
@@ -547,7 +543,7 @@ test "a right of way changes no stake that's within it, and allows none beyond i
   body = pieces.map(piece => piece.source()).join("; ")
   ending = `try { wall up until ground } else { wall down until ground }`
   free = "center height 2; {body}; {ending}"
-  staked = stake_side(parser.parse(free), 0, side, ground) catch Halt(_) { return }
+  staked = stake_of(free, ground, side) catch Halt(_) { return }
 
   reach = staked.stake.offset.abs()
   fenced = "center height 2; right of way @; {body}; {ending}"
@@ -645,14 +641,6 @@ fn Model.enter(edit self, label: Str, body: [Step], nesting: Int) {
   @follow(body, nesting + 1)
 }
 
-fn Model.branch(self) -> Text {
-  if @labels.is_empty() { return "none" }
-  @labels
-    .chunks_by(label => copy label)
-    .map(same => if same.size == 1 { copy same[0] } else { "{same[0]} x{same.size}" })
-    .join("; ")
-}
-
 test "the stake and the branch match a model of the statements" (first: Steps, second: Steps) {
   source = """
     let width = 1
@@ -666,7 +654,7 @@ test "the stake and the branch match a model of the statements" (first: Steps, s
   model.follow(first)
   model.follow(second)
 
-  staked = stake_side(parser.parse(source), 0, side, profile([(-1_000_000, 0), (1_000_000, 0)]))
+  staked = stake_of(source, profile([(-1_000_000, 0), (1_000_000, 0)]), side)
   expect staked.stake.offset == model.distance * 1_000_000 * (if side is :left { -1 } else { 1 })
-  expect staked.branch.text() == model.branch()
+  expect staked.branch.text() == model_branch(model.labels)
 }

@@ -13,25 +13,49 @@ const plain_section = """
   """
 const flat_survey = "station,offset,height\n0,-20,0\n0,20,0\n100,-20,0\n100,20,0\n"
 
-fn with_tool(scene: fn()) {
-  files: List<(Str, [u8])> = [
-    ("plain", plain_section.bytes),
-    ("flat", flat_survey.bytes),
-    ("hill", hillside_section),
-    ("hill.csv", hillside_survey),
-  ]
-  scenarios.run(main, autostart: false, files: files, scene)
+// Runs the command on a simulated machine, where the section is in the file "road" and the survey
+// in "ground". The test fails if that takes more than `memory` bytes.
+pub fn stakeout(
+  section: [u8],
+  survey: [u8],
+  options: Str = "",
+  operands: Str = "road ground",
+  memory: Int? = none,
+) -> CommandResult {
+  files: List<(Str, [u8])> = [("road", section), ("ground", survey)]
+  var ran = CommandResult {}
+  scenarios.run(
+    () => if memory is some(limit) {
+      tasks.isolated(limits: tasks.Limits { memory: limit }, () => main())
+    } else {
+      main()
+    },
+    autostart: false,
+    files: files,
+    () => { ran = run_command("{operands} {options}") },
+  )
+
+  ran
 }
 
-fn csv_rows(arguments: Str) -> List<Text> {
-  run_command("{arguments} --csv").stdout.lines()[1..].map(line => copy line)
+// Returns the lines after the headings.
+pub fn csv_rows(section: [u8], survey: [u8], options: Str = "") -> List<Text> {
+  stakeout(section, survey, "{options} --csv").stdout.lines()[1..].map(line => copy line)
 }
 
 fn stations_of(options: Str) -> Text {
-  csv_rows("plain flat {options}").map(row => copy row.cut(',').0).join(" ")
+  csv_rows(plain_section, flat_survey, options).map(row => copy row.cut(',').0).join(" ")
 }
 
-fn refusal(message: Str) -> CommandResult {
+// Takes the survey's rows with spaces between them.
+pub fn survey_of(rows: Str) -> Text { "station,offset,height\n{rows.replace(" ", "\n")}\n" }
+
+// The count of locations that have a reason is written as in "1 of 3".
+pub fn partly_staked(stdout: Str, count: Str) -> CommandResult {
+  CommandResult { exit_code: 1, stdout, stderr: "stakeout: no stakes at {count} locations\n" }
+}
+
+pub fn refusal(message: Str) -> CommandResult {
   CommandResult { exit_code: 2, stderr: "stakeout: {message}\n" }
 }
 
@@ -43,13 +67,11 @@ test "the table has a result or a reason on each line" with scenarios {
     101.000  -                    -         -         -         -       -       -  NO STAKES: after the last surveyed profile
 
     """
-  with_tool(() => {
-    expect run_command("plain flat --at 101 --at 0 --at 75") == CommandResult {
-      exit_code: 1,
-      stdout: table_text,
-      stderr: "stakeout: no stakes at 1 of 3 locations\n",
-    }
-  })
+  expect stakeout(plain_section, flat_survey, "--at 101 --at 0 --at 75") == CommandResult {
+    exit_code: 1,
+    stdout: table_text,
+    stderr: "stakeout: no stakes at 1 of 3 locations\n",
+  }
 }
 
 test "CSV has the same numbers, with a column for each branch" with scenarios {
@@ -59,42 +81,35 @@ test "CSV has the same numbers, with a column for each branch" with scenarios {
     100.000,surveyed,-7.000,0.000,7.000,0.000,24.000,0.000,cut,cut,
 
     """
-  with_tool(() => {
-    expect run_command("plain flat --csv") == CommandResult { stdout: csv_text }
-    expect csv_rows("plain flat --at 0 --side left")
-      == ["0.000,surveyed,-7.000,0.000,,,0.000,10.000,fill,,"]
-    expect csv_rows("plain flat --at 1 --max-gap 99")
-      == ["1.000,,,,,,,,,,the profiles before and after are further apart than --max-gap"]
-  })
+  expect stakeout(plain_section, flat_survey, "--csv") == CommandResult { stdout: csv_text }
+  expect csv_rows(plain_section, flat_survey, "--at 0 --side left")
+    == ["0.000,surveyed,-7.000,0.000,,,0.000,10.000,fill,,"]
+  expect csv_rows(plain_section, flat_survey, "--at 1 --max-gap 99")
+    == ["1.000,,,,,,,,,,the profiles before and after are further apart than --max-gap"]
 }
 
 test "each requested location appears once, in order" with scenarios {
-  with_tool(() => {
-    expect stations_of("") == "0.000 100.000"
-    expect stations_of("--every 40") == "0.000 40.000 80.000 100.000"
-    expect stations_of("--every 40 --from -30 --to 50 --at 10 --at 10.0 --at 10.0001")
-      == "-30.000 10.000 10.000100 50.000"
-  })
+  expect stations_of("") == "0.000 100.000"
+  expect stations_of("--every 40") == "0.000 40.000 80.000 100.000"
+  expect stations_of("--every 40 --from -30 --to 50 --at 10 --at 10.0 --at 10.0001")
+    == "-30.000 10.000 10.000100 50.000"
 }
 
 test "the README's example" with scenarios {
-  with_tool(() => {
-    rows = csv_rows("hill hill.csv --every 20")
-    expect rows.size == 7
-    expect rows[4]
-      == "80.000,surveyed,-8.524,102.394,30.994,116.484,194.340,0.000,cut,cut; bench x2,"
-    expect rows[6]
-      == "120.000,,,,,,,,,,left: line 29: the slope leaves the survey at offset -18.000 before it meets the ground"
-  })
+  rows = csv_rows(hillside_section, hillside_survey, "--every 20")
+  expect rows.size == 7
+  expect rows[4] == "80.000,surveyed,-8.524,102.394,30.994,116.484,194.340,0.000,cut,cut; bench x2,"
+  expect rows[6]
+    == "120.000,,,,,,,,,,left: line 29: the slope leaves the survey at offset -18.000 before it meets the ground"
 }
 
 test "the table puts each branch with its own side" with scenarios {
-  with_tool(() => {
-    at_80 = "hill hill.csv --at 80"
-    expect run_command(at_80).stdout.ends_with("0.000  left: cut | right: cut; bench x2\n")
-    expect run_command("{at_80} --side left").stdout.ends_with("0.000  left: cut\n")
-    expect run_command("{at_80} --side right").stdout.ends_with("0.000  right: cut; bench x2\n")
-  })
+  (options, ending) = each(
+    ("--at 80", "0.000  left: cut | right: cut; bench x2\n"),
+    ("--at 80 --side left", "0.000  left: cut\n"),
+    ("--at 80 --side right", "0.000  right: cut; bench x2\n"),
+  )
+  expect stakeout(hillside_section, hillside_survey, options).stdout.ends_with(ending)
 }
 
 // These are in tens, and reach past both ends of the flat survey.
@@ -160,82 +175,58 @@ fn wanted_line(station: Int) -> Text {
 
 test "the table has just the right line for each location" (singles: Tens, interval: Every?)
     with scenarios {
-  with_tool(() => {
-    ran = run_command("plain flat{options_text(singles, interval)}")
-    wanted = wanted_stations(singles, interval) else {
-      expect ran.exit_code == 2 and ran.stdout == ""
-      return
-    }
+  ran = stakeout(plain_section, flat_survey, options_text(singles, interval))
+  wanted = wanted_stations(singles, interval) else {
+    expect ran.exit_code == 2 and ran.stdout == ""
+    return
+  }
 
-    expect ran.stdout.lines()[1..].map(line => line.words().list().join(" "))
-      == wanted.map(station => wanted_line(station))
-    expect ran.exit_code == if wanted.all(station => 0 <= station <= 100) { 0 } else { 1 }
-  })
+  expect ran.stdout.lines()[1..].map(line => line.words().list().join(" "))
+    == wanted.map(station => wanted_line(station))
+  expect ran.exit_code == if wanted.all(station => 0 <= station <= 100) { 0 } else { 1 }
 }
 
 test "a reason with a comma stays in its own cell" with scenarios {
-  with_tool(() => {
-    scenarios.write_file("bridge", `center height 0; refuse "too deep, so bridge it"`)
-    expect csv_rows("bridge flat --at 0")
-      == [`0.000,,,,,,,,,,"both sides: line 1: too deep, so bridge it"`]
-  })
+  bridge = `center height 0; refuse "too deep, so bridge it"`
+  expect csv_rows(bridge, flat_survey, "--at 0")
+    == [`0.000,,,,,,,,,,"both sides: line 1: too deep, so bridge it"`]
 }
 
 test "a gap of 0 forbids blending, and keeps the surveyed stations" with scenarios {
-  with_tool(() => {
-    expect csv_rows("plain flat --at 0 --at 0.000001 --max-gap 0") == [
-      "0.000,surveyed,-7.000,0.000,7.000,0.000,0.000,20.000,fill,fill,",
-      "0.000001,,,,,,,,,,the profiles before and after are further apart than --max-gap",
-    ]
-  })
+  expect csv_rows(plain_section, flat_survey, "--at 0 --at 0.000001 --max-gap 0") == [
+    "0.000,surveyed,-7.000,0.000,7.000,0.000,0.000,20.000,fill,fill,",
+    "0.000001,,,,,,,,,,the profiles before and after are further apart than --max-gap",
+  ]
 }
 
 test "a survey's other columns needn't be UTF-8" with scenarios {
-  with_tool(() => {
-    scenarios.write_file("latin", concat([
-      "station,offset,height,note\n0,-20,0,",
-      [0xe9],
-      "\n0,20,0,\n",
-    ]))
-    expect csv_rows("plain latin") == csv_rows("plain flat --at 0")
-  })
+  latin = concat(["station,offset,height,note\n0,-20,0,", [0xe9], "\n0,20,0,\n"])
+  expect csv_rows(plain_section, latin) == csv_rows(plain_section, flat_survey, "--at 0")
 }
 
 test "a mistyped station doesn't make --every use up the memory" with scenarios {
-  with_tool(() => {
-    scenarios.write_file("slip", flat_survey.replace("100,", "100000100,"))
-    expect run_command("plain slip --every 100")
-      == refusal("--every would take more than 1,000,000 steps from 0.000 to 100000100.000")
-  })
+  slip = flat_survey.replace("100,", "100000100,")
+  expect stakeout(plain_section, slip, "--every 100")
+    == refusal("--every would take more than 1,000,000 steps from 0.000 to 100000100.000")
 }
 
 test "bad input prints no rows, and exits with 2" with scenarios {
-  with_tool(() => {
-    scenarios.write_file("typo", "\u{feff}center height 0\r\nlane out wdith\r\n")
-    expect run_command("typo flat") == refusal("typo:2:10: no number is named `wdith` here")
-    expect run_command("plain plain")
-      == refusal(`plain: the first line has to name a column "station"`)
-    expect run_command("lost flat") == refusal("lost: no such file or folder")
-    expect run_command("plain flat --every 5 --every 6")
-      == refusal("--every was given twice (see --help)")
-    expect run_command("plain lost") == refusal("lost: no such file or folder")
-    expect run_command("plain flat --to 5") == refusal("--from and --to need --every (see --help)")
-    expect run_command("plain flat --every 0")
-      == refusal("--every: has to be more than 0 (see --help)")
-    expect run_command("plain flat --every 5 --from 101")
-      == refusal("--every would start at 101.000, which is after its end at 100.000")
-  })
-}
-
-// The survey's rows are separated by spaces.
-fn expect_report(section: Str, points: Str, options: Str, exit_code: Int, printed: Str) {
-  with_tool(() => {
-    scenarios.write_file("road", section)
-    scenarios.write_file("ground", "station,offset,height\n{points.replace(" ", "\n")}\n")
-    ran = run_command("road ground {options}")
-    expect ran.stdout == printed
-    expect ran.exit_code == exit_code
-  })
+  typo = "\u{feff}center height 0\r\nlane out wdith\r\n"
+  expect stakeout(typo, flat_survey) == refusal("road:2:10: no number is named `wdith` here")
+  expect stakeout(plain_section, plain_section)
+    == refusal(`ground: the first line has to name a column "station"`)
+  expect stakeout(plain_section, flat_survey, operands: "lost ground")
+    == refusal("lost: no such file or folder")
+  expect stakeout(plain_section, flat_survey, "--every 5 --every 6")
+    == refusal("--every was given twice (see --help)")
+  expect stakeout(plain_section, flat_survey, operands: "road lost")
+    == refusal("lost: no such file or folder")
+  expect stakeout(plain_section, flat_survey, "--to 5")
+    == refusal("--from and --to need --every (see --help)")
+  expect stakeout(plain_section, flat_survey, "--every 0")
+    == refusal("--every: has to be more than 0 (see --help)")
+  expect stakeout(plain_section, flat_survey, "--every 5 --from 101")
+    == refusal("--every would start at 101.000, which is after its end at 100.000")
 }
 
 test "a right of way varies along the road, and gives each location its own reason" with scenarios {
@@ -257,7 +248,8 @@ test "a right of way varies along the road, and gives each location its own reas
     40.000,,,,,,,,,,left: line 5: the right of way is negative
 
     """
-  expect_report(section, "0,-40,98 0,40,98 40,-40,98 40,40,98", "--csv --every 10", 1, printed)
+  survey = survey_of("0,-40,98 0,40,98 40,-40,98 40,40,98")
+  expect stakeout(section, survey, "--csv --every 10") == partly_staked(printed, "4 of 5")
 }
 
 test "a slope falls back to a steeper one, and then to a wall" with scenarios {
@@ -280,20 +272,13 @@ test "a slope falls back to a steeper one, and then to a wall" with scenarios {
      40.000  surveyed    -4.000    94.999     4.000    94.999  0.000  40.008  left: wall | right: wall
 
     """
-  expect_report(
-    section,
-    "0,-40,97.5 0,40,97.5 20,-40,95 20,40,95 40,-40,94.999 40,40,94.999",
-    "",
-    0,
-    printed,
-  )
+  survey = survey_of("0,-40,97.5 0,40,97.5 20,-40,95 20,40,95 40,-40,94.999 40,40,94.999")
+  expect stakeout(section, survey) == CommandResult { stdout: printed }
 }
 
 test "`try` is a reserved word" with scenarios {
-  with_tool(() => {
-    scenarios.write_file("road", "let try = 2\ncenter height 100\nslope down at 2h:1v\n")
-    expect run_command("road flat") == refusal("road:1:5: `try` is a reserved word")
-  })
+  section = "let try = 2\ncenter height 100\nslope down at 2h:1v\n"
+  expect stakeout(section, flat_survey) == refusal("road:1:5: `try` is a reserved word")
 }
 
 test "--why lists the undone attempts, left side first" with scenarios {
@@ -313,13 +298,9 @@ test "--why lists the undone attempts, left side first" with scenarios {
     40.000,surveyed,-4.000,94.000,4.000,94.000,0.000,48.000,fallback,fallback,,left: try 1: line 5: the slope leaves the survey at offset -13.000 before it meets the ground | left: try 2: line 6: the slope leaves the survey at offset -13.000 before it meets the ground | right: try 1: line 5: the slope crosses the right of way at offset 12.000 | right: try 2: line 6: the slope crosses the right of way at offset 12.000
 
     """
-  expect_report(
-    section,
-    "0,-15,98 0,40,98 20,-15,96 20,40,96 40,-13,94 40,40,94",
-    "--csv --why --at 0 --at 10 --at 40",
-    0,
-    printed,
-  )
+  survey = survey_of("0,-15,98 0,40,98 20,-15,96 20,40,96 40,-13,94 40,40,94")
+  expect stakeout(section, survey, "--csv --why --at 0 --at 10 --at 40")
+    == CommandResult { stdout: printed }
 }
 
 test "an undone attempt leaves no pieces, variables, labels or right of way" with scenarios {
@@ -347,13 +328,8 @@ test "an undone attempt leaves no pieces, variables, labels or right of way" wit
     20.000,surveyed,,,15.000,106.000,55.000,0.000,,walled; trim,,right: benched: line 10: the slope crosses the right of way at offset 12.000
 
     """
-  expect_report(
-    section,
-    "0,-40,104 0,40,104 20,-40,106 20,40,106",
-    "--csv --why --side right",
-    0,
-    printed,
-  )
+  survey = survey_of("0,-40,104 0,40,104 20,-40,106 20,40,106")
+  expect stakeout(section, survey, "--csv --why --side right") == CommandResult { stdout: printed }
 }
 
 test "a refusal falls back, and a mistake doesn't" with scenarios {
@@ -383,13 +359,8 @@ test "a refusal falls back, and a mistake doesn't" with scenarios {
     60.000,surveyed,-12.000,98.000,12.000,98.000,0.000,32.000,flat,flat,,
 
     """
-  expect_report(
-    section,
-    "0,-40,98 0,40,98 60,-40,98 60,40,98",
-    "--csv --why --every 10",
-    1,
-    printed,
-  )
+  survey = survey_of("0,-40,98 0,40,98 60,-40,98 60,40,98")
+  expect stakeout(section, survey, "--csv --why --every 10") == partly_staked(printed, "5 of 7")
 }
 
 test "a nested `try` fails with its last reason, and --why skips what's inside an undone one"
@@ -414,13 +385,8 @@ test "a nested `try` fails with its last reason, and --why skips what's inside a
     30.000,surveyed,-4.000,101.000,,,4.000,0.000,cut_wall,,,left: earth: line 5: the attempt ends 4.000 below the ground
 
     """
-  expect_report(
-    section,
-    "0,-40,98 0,40,98 10,-40,96 10,40,96 20,-40,94 20,40,94 30,-40,101 30,40,101",
-    "--csv --why --side left",
-    1,
-    printed,
-  )
+  survey = survey_of("0,-40,98 0,40,98 10,-40,96 10,40,96 20,-40,94 20,40,94 30,-40,101 30,40,101")
+  expect stakeout(section, survey, "--csv --why --side left") == partly_staked(printed, "1 of 4")
 }
 
 test "a later failure doesn't reopen the choice" with scenarios {
@@ -442,13 +408,8 @@ test "a later failure doesn't reopen the choice" with scenarios {
     20.000,surveyed,,,12.000,97.000,0.500,21.000,,steep,,right: flat: line 2: the slope crosses the right of way at offset 14.000
 
     """
-  expect_report(
-    section,
-    "0,-40,98 0,40,98 10,-40,97.75 10,40,97.75 20,-40,97 20,40,97",
-    "--csv --why --side right",
-    1,
-    printed,
-  )
+  survey = survey_of("0,-40,98 0,40,98 10,-40,97.75 10,40,97.75 20,-40,97 20,40,97")
+  expect stakeout(section, survey, "--csv --why --side right") == partly_staked(printed, "1 of 3")
 }
 
 test "--why adds a last column to the table" with scenarios {
@@ -460,7 +421,9 @@ test "--why adds a last column to the table" with scenarios {
       2.000  -                    -         -         -         -      -       -  NO STAKES: after the last surveyed profile
 
     """
-  expect_report(section, "0,-20,0 0,9,0 1,-20,0 1,9,0", "--why --at 0 --at 0.5 --at 2", 1, printed)
+  survey = survey_of("0,-20,0 0,9,0 1,-20,0 1,9,0")
+  expect stakeout(section, survey, "--why --at 0 --at 0.5 --at 2")
+    == partly_staked(printed, "1 of 3")
 }
 
 const cut_or_fill = """
@@ -476,7 +439,8 @@ test "--setback moves the stakes outward, and leaves the areas and the branch" w
      20.000  surveyed    -8.500   103.000     8.500   103.000  33.000   0.000  left: cut | right: cut
 
     """
-  expect_report(cut_or_fill, "0,-40,98 0,40,98 20,-40,103 20,40,103", "--setback 1.5", 0, printed)
+  survey = survey_of("0,-40,98 0,40,98 20,-40,103 20,40,103")
+  expect stakeout(cut_or_fill, survey, "--setback 1.5") == CommandResult { stdout: printed }
 }
 
 test "a stake that's set back is on its own profile, however the ground bends on the way"
@@ -488,14 +452,12 @@ test "a stake that's set back is on its own profile, however the ground bends on
     20.000,surveyed,-9.000,102.000,9.000,103.000,20.000,0.000,cut,cut,
 
     """
-  expect_report(
-    cut_or_fill,
+  survey = survey_of(
     "0,-40,81 0,-10,96 0,-9,98 0,0,98 0,9,98 0,10,99 0,40,105"
-      + " 20,-40,102 20,0,102 20,7,102 20,40,118.5",
-    "--csv --every 10 --setback 3",
-    0,
-    printed,
+      + " 20,-40,102 20,0,102 20,7,102 20,40,118.5"
   )
+  expect stakeout(cut_or_fill, survey, "--csv --every 10 --setback 3")
+    == CommandResult { stdout: printed }
 }
 
 test "a setback isn't a piece of an attempt, and leaves --why as it was" with scenarios {
@@ -514,13 +476,9 @@ test "a setback isn't a piece of an attempt, and leaves --why as it was" with sc
     20.000,surveyed,-6.000,96.500,,,0.000,12.000,wall,,,left: flat: line 3: the attempt ends 3.000 above the ground
 
     """
-  expect_report(
-    section,
-    "0,-40,98 0,40,98 20,-44,87 20,-4,97 20,40,97",
-    "--csv --why --side left --setback 2",
-    0,
-    printed,
-  )
+  survey = survey_of("0,-40,98 0,40,98 20,-44,87 20,-4,97 20,40,97")
+  expect stakeout(section, survey, "--csv --why --side left --setback 2")
+    == CommandResult { stdout: printed }
 }
 
 test "a stake that's set back from the center line moves toward its own side" with scenarios {
@@ -533,7 +491,8 @@ test "a stake that's set back from the center line moves toward its own side" wi
     0.000,surveyed,-0.250,98.950,0.250,99.100,0.000,0.000,none,none,
 
     """
-  expect_report(section, "0,-10,97 0,0,99 0,10,103", "--csv --setback 0.25", 0, printed)
+  survey = survey_of("0,-10,97 0,0,99 0,10,103")
+  expect stakeout(section, survey, "--csv --setback 0.25") == CommandResult { stdout: printed }
 }
 
 test "a setback starts from the last piece, and a location with a reason keeps it" with scenarios {
@@ -551,13 +510,9 @@ test "a setback starts from the last piece, and a location with a reason keeps i
     30.000,,,,,,,,,,after the last surveyed profile
 
     """
-  expect_report(
-    section,
-    "0,-40,98 0,10,98 0,40,101 20,-40,70 20,40,70",
-    "--csv --at 0 --at 20 --at 30 --setback 1",
-    1,
-    printed,
-  )
+  survey = survey_of("0,-40,98 0,10,98 0,40,101 20,-40,70 20,40,70")
+  expect stakeout(section, survey, "--csv --at 0 --at 20 --at 30 --setback 1")
+    == partly_staked(printed, "2 of 3")
 }
 
 test "a setback of 0 moves nothing" with scenarios {
@@ -567,7 +522,8 @@ test "a setback of 0 moves nothing" with scenarios {
      20.000  surveyed    -7.000   103.000     7.000   103.000  33.000   0.000  left: cut | right: cut
 
     """
-  expect_report(cut_or_fill, "0,-40,98 0,40,98 20,-40,103 20,40,103", "--setback 0", 0, printed)
+  survey = survey_of("0,-40,98 0,40,98 20,-40,103 20,40,103")
+  expect stakeout(cut_or_fill, survey, "--setback 0") == CommandResult { stdout: printed }
 }
 
 test "a setback beyond the right of way or the survey gives a reason, and no fallback"
@@ -585,33 +541,25 @@ test "a setback beyond the right of way or the survey gives a reason, and no fal
     20.000,,,,,,,,,,left: the setback leaves the survey at offset -12.900,
 
     """
-  expect_report(
-    section,
-    "0,-40,98 0,13,98 10,-40,98 10,40,98 20,-12.9,98 20,40,98",
-    "--csv --why --setback 1",
-    1,
-    printed,
-  )
+  survey = survey_of("0,-40,98 0,13,98 10,-40,98 10,40,98 20,-12.9,98 20,40,98")
+  expect stakeout(section, survey, "--csv --why --setback 1") == partly_staked(printed, "2 of 3")
 }
 
 test "a setback is read as the distance of --max-gap is" with scenarios {
-  with_tool(() => {
-    expect run_command("plain flat --setback -1")
-      == refusal("--setback: can't be negative (see --help)")
-    expect run_command("plain flat --setback {each(0, 1)} --setback 1")
-      == refusal("--setback was given twice (see --help)")
-    for distance in ["-0.000001", "wide", "1m", "1,5", "0.0000001", "99999999999999", ""] {
-      as_gap = run_command("plain flat --max-gap {distance}")
-      expect run_command("plain flat --setback {distance}")
-        == CommandResult { exit_code: 2, stderr: as_gap.stderr.replace("--max-gap", "--setback") }
-    }
-  })
+  expect stakeout(plain_section, flat_survey, "--setback -1")
+    == refusal("--setback: can't be negative (see --help)")
+  expect stakeout(plain_section, flat_survey, "--setback {each(0, 1)} --setback 1")
+    == refusal("--setback was given twice (see --help)")
+  for distance in ["-0.000001", "wide", "1m", "1,5", "0.0000001", "99999999999999", ""] {
+    as_gap = stakeout(plain_section, flat_survey, "--max-gap {distance}")
+    expect stakeout(plain_section, flat_survey, "--setback {distance}")
+      == CommandResult { exit_code: 2, stderr: as_gap.stderr.replace("--max-gap", "--setback") }
+  }
 }
 
 test "--help describes --setback" with scenarios {
-  with_tool(() => {
-    expect run_command("--help").stdout.contains("--setback DISTANCE  put each stake")
-  })
+  expect stakeout("", "", "--help", operands: "").stdout
+    .contains("--setback DISTANCE  put each stake")
 }
 
 const onto_a_mound = "center height 10; lane out 4; slope down at 2h:1v\n"
@@ -632,12 +580,8 @@ test "a survey with a line break in a quoted cell is refused, where that quote o
     (4, notes + "0,8,0,\"\r0,12,7,\"\n0,30,0,grass\n"),
     (1, heading + "0,12,7,pipe 6\"\n0,-30,0,rock\n0,0,0,rock\n0,8,0,rock\n0,30,0,grass\n"),
   )
-  with_tool(() => {
-    scenarios.write_file("road", onto_a_mound)
-    scenarios.write_file("ground", ground)
-    expect run_command("road ground")
-      == refusal("ground: line {line}: a quote here isn't closed on its line")
-  })
+  expect stakeout(onto_a_mound, ground)
+    == refusal("ground: line {line}: a quote here isn't closed on its line")
 }
 
 test "quotes that close on their own line are read" with scenarios {
@@ -651,12 +595,8 @@ test "quotes that close on their own line are read" with scenarios {
     ",,,",
     `0,30,0,""`,
   ]
-  with_tool(() => {
-    scenarios.write_file("road", onto_a_mound)
-    scenarios.write_file("ground", ground.join("\r\n"))
-    expect csv_rows("road ground")
-      == ["0.000,surveyed,-24.000,0.000,11.556,6.222,0.000,230.222,none,none,"]
-  })
+  expect csv_rows(onto_a_mound, ground.join("\r\n"))
+    == ["0.000,surveyed,-24.000,0.000,11.556,6.222,0.000,230.222,none,none,"]
 }
 
 test "a station that's written as surveyors do is refused" with scenarios {
@@ -664,16 +604,9 @@ test "a station that's written as surveyors do is refused" with scenarios {
     center height 100
     if station > 1+200 as steep \{ slope down at 2h:1v } else as flat \{ slope down at 4h:1v }
     """
-  with_tool(() => {
-    scenarios.write_file("road", section)
-    scenarios.write_file(
-      "ground",
-      "station,offset,height\n0,-40,98\n0,40,98\n2000,-40,98\n2000,40,98\n",
-    )
-    expect run_command("road ground --at 500") == refusal(
-      "road:2:14: write a station as a plain number, or a sum with spaces around its `+`"
-    )
-  })
+  survey = survey_of("0,-40,98 0,40,98 2000,-40,98 2000,40,98")
+  expect stakeout(section, survey, "--at 500")
+    == refusal("road:2:14: write a station as a plain number, or a sum with spaces around its `+`")
 }
 
 test "other sums are sums, and a comment or a reason may hold such a station" with scenarios {
@@ -693,21 +626,12 @@ test "other sums are sums, and a comment or a reason may hold such a station" wi
     1500.000,,,,,,,,,,both sides: line 7: bridge from 1+200
 
     """
-  expect_report(section, "500,-40,98 500,40,98 1500,-40,98 1500,40,98", "--csv", 1, printed)
+  survey = survey_of("500,-40,98 500,40,98 1500,-40,98 1500,40,98")
+  expect stakeout(section, survey, "--csv") == partly_staked(printed, "1 of 2")
 }
 
+// This is 10 km of level ground.
 const wide_and_level = "station,offset,height\n0,-100,0\n0,100,0\n10000,-100,0\n10000,100,0\n"
-
-// Runs the command on 10 km of level ground. The test fails if that takes more bytes of memory.
-fn run_within(memory: Int, section: Str, options: Str, check: fn(CommandResult)) {
-  files: List<(Str, [u8])> = [("road", section.bytes), ("ground", wide_and_level.bytes)]
-  scenarios.run(
-    () => tasks.isolated(limits: tasks.Limits { memory }, () => main()),
-    autostart: false,
-    files: files,
-    () => check(run_command("road ground {options}")),
-  )
-}
 
 test "a long road takes at most three times the memory that it prints" with scenarios {
   flattest = """
@@ -719,10 +643,10 @@ test "a long road takes at most three times the memory that it prints" with scen
     while not grounded \{ if distance < 6 \{ slope out 0.02 at -10% } else \{ slope out 0.02 at -50% } }
     """
   (section, least_printed) = each((flattest, 1_450_000), (rounded, 2_470_000))
-  run_within(3 * least_printed, section, "--every 100 {each("", "--csv")}", ran => {
-    expect ran.exit_code == 0
-    expect ran.stdout.size >= least_printed
-  })
+  options = "--every 100 {each("", "--csv")}"
+  ran = stakeout(section, wide_and_level, options, memory: 3 * least_printed)
+  expect ran.exit_code == 0
+  expect ran.stdout.size >= least_printed
 }
 
 // Each way in which a pass of a loop can leave something behind, whether it's printed or not.
@@ -740,23 +664,20 @@ test "memory grows with what's printed, and not with the work behind it" with sc
   pass: Pass = each(Pass.all)
   section = "center height 0; let n = 0; while n < 200 as pass \{ set n = n + 1; {pass.text} }"
   options = "--every 100 {each("", "--csv")} {each("", "--why")}"
-  var printed = ""
-  run_within(1 << 30, section, options, ran => { printed = ran.stdout })
+  printed = stakeout(section, wide_and_level, options, memory: 1 << 30).stdout
   expect printed.lines().size == 102 and not printed.contains("NO STAKES")
 
   one_location = 500_000
-  run_within(3 * printed.size + one_location, section, options, ran => {
-    expect ran == CommandResult { stdout: printed }
-  })
+  expect stakeout(section, wide_and_level, options, memory: 3 * printed.size + one_location)
+    == CommandResult { stdout: printed }
 }
 
 test "an endless loop of 20,000 empty attempts gives a reason" with scenarios {
   section = "center height 100\nwhile 1<2 \{ {`try { } else `.repeat(20_000)}\{ } }"
-  run_within(64 << 20, section, "--at 0 --csv", ran => {
-    expect ran.exit_code == 1
-    expect ran.stdout.lines()[1..]
-      == [`0.000,,,,,,,,,,"both sides: line 2: the section hasn't ended after 10,000 steps"`]
-  })
+  ran = stakeout(section, wide_and_level, "--at 0 --csv", memory: 64 << 20)
+  expect ran.exit_code == 1
+  expect ran.stdout.lines()[1..]
+    == [`0.000,,,,,,,,,,"both sides: line 2: the section hasn't ended after 10,000 steps"`]
 }
 
 test "empty attempts count toward the limit on steps" with scenarios {
@@ -771,5 +692,6 @@ test "empty attempts count toward the limit on steps" with scenarios {
     1000.000,,,,,,,,,,"both sides: line 2: the section hasn't ended after 10,000 steps"
 
     """
-  expect_report(section, "2,-40,98 2,40,98 1000,-40,98 1000,40,98", "--csv", 1, printed)
+  survey = survey_of("2,-40,98 2,40,98 1000,-40,98 1000,40,98")
+  expect stakeout(section, survey, "--csv") == partly_staked(printed, "1 of 2")
 }

@@ -157,13 +157,35 @@ fn depth_text(depth: Int) -> Text {
   "{amount} {if depth > 0 { "below" } else { "above" }} the ground"
 }
 
+// Statements hold other statements, so the methods that run them call each other, and a proof can't
+// look inside those calls. Each of them therefore makes the same two promises: the run follows from
+// what it was, and a mistake anywhere inside halts it, so that no `try` can hide one.
+
+// Whether its statements succeed or fail, a run only ever goes forward.
+spec fn Run.follows_from(self, earlier: Run) -> Bool {
+  keeps_steps = @steps >= earlier.steps
+  keeps_labels = earlier.branch.labels().is_prefix_of(@branch.labels())
+  keeps_right_of_way = pen.is_no_wider(@pen.right_of_way, earlier.pen.right_of_way)
+
+  // Each undone attempt has taken a step, so the limit on steps limits their list too.
+  has_step_for_each_undone = @undone.size - earlier.undone.size <= @steps - earlier.steps
+  keeps_steps and keeps_labels and keeps_right_of_way and has_step_for_each_undone
+}
+
+// Some statement that was run had a bad number, went too deep or too high, or was a step too many.
+spec fn has_met_mistake() -> Bool {
+  Run.perform failed formula.Fault(_)
+    or Run.perform failed BadNumber(_)
+    or Run.perform failed TooDeep(_)
+    or Run.draw failed Stuck.out_of_range
+    or Run.take_step failed _
+}
+
 fn Run.block(edit self, statements: [Statement]) {
   max_depth 500
-  claim @steps >= old @steps and @has_paid_for_undone(old self)
-  claim if (succeeds or fails Misfit) and not statements.is_empty() { @steps > old @steps }
-  claim (old @branch).labels().is_prefix_of(@branch.labels())
-  claim pen.is_no_wider(@pen.right_of_way, old @pen.right_of_way)
+  claim @follows_from(old self)
   claim if has_met_mistake() { fails Halt }
+  claim if (succeeds or fails Misfit) and not statements.is_empty() { @steps > old @steps }
   claim before Run.draw(run, _) {
     run.station == old @station and run.pen.ground == old @pen.ground
   }
@@ -192,9 +214,7 @@ fn Run.take_step(edit self, line: Int) {
 
 // Runs the arm if its condition holds, and returns whether it did.
 fn Run.enter_arm(edit self, arm: Arm) -> Bool {
-  claim @steps >= old @steps and @has_paid_for_undone(old self)
-  claim (old @branch).labels().is_prefix_of(@branch.labels())
-  claim pen.is_no_wider(@pen.right_of_way, old @pen.right_of_way)
+  claim @follows_from(old self)
   claim if has_met_mistake() { fails Halt }
   claim if succeeds {
     result == (arm.condition is not some(condition) or (old self).place().holds(condition))
@@ -216,9 +236,7 @@ fn Run.enter_arm(edit self, arm: Arm) -> Bool {
 
 // Keeps the first attempt that fits. If none does, it runs the fallback, or fails as the last did.
 fn Run.first_fit(edit self, attempts: [Attempt], fallback: Arm?) {
-  claim @steps >= old @steps and @has_paid_for_undone(old self)
-  claim (old @branch).labels().is_prefix_of(@branch.labels())
-  claim pen.is_no_wider(@pen.right_of_way, old @pen.right_of_way)
+  claim @follows_from(old self)
   claim if has_met_mistake() { fails Halt }
 
   // Each attempt before the one that's kept, or before the fallback, was made and didn't fit.
@@ -255,9 +273,7 @@ fn Run.first_fit(edit self, attempts: [Attempt], fallback: Arm?) {
 
 // The attempt is made in a run of its own, so one that fails changes nothing here but the steps.
 fn Run.attempt(edit self, attempt: Attempt) {
-  claim @steps >= old @steps and @has_paid_for_undone(old self)
-  claim (old @branch).labels().is_prefix_of(@branch.labels())
-  claim pen.is_no_wider(@pen.right_of_way, old @pen.right_of_way)
+  claim @follows_from(old self)
   claim if has_met_mistake() { fails Halt }
   claim if fails { identical(self, Run { ..old self, steps: @steps }) }
 
@@ -305,9 +321,7 @@ fn Run.attempt(edit self, attempt: Attempt) {
 }
 
 fn Run.perform(edit self, statement: Statement) {
-  claim @steps >= old @steps and @has_paid_for_undone(old self)
-  claim (old @branch).labels().is_prefix_of(@branch.labels())
-  claim pen.is_no_wider(@pen.right_of_way, old @pen.right_of_way)
+  claim @follows_from(old self)
   claim if has_met_mistake() { fails Halt }
 
   // The outline starts on the center line, at the height that was written.
@@ -452,20 +466,6 @@ fn Run.describe(self, stuck: Stuck, name: Str, seeks: Bool) -> Text {
 }
 
 fn Run.offset_text(self, distance: Length) -> Text { numbers.rounded_text(distance * @side.sign) }
-
-// Some statement that was run had a bad number, went too deep or too high, or was a step too many.
-spec fn has_met_mistake() -> Bool {
-  Run.perform failed formula.Fault(_)
-    or Run.perform failed BadNumber(_)
-    or Run.perform failed TooDeep(_)
-    or Run.draw failed Stuck.out_of_range
-    or Run.take_step failed _
-}
-
-// The list of undone attempts has grown by no more than the steps that were taken.
-spec fn Run.has_paid_for_undone(self, earlier: Run) -> Bool {
-  @undone.size - earlier.undone.size <= @steps - earlier.steps
-}
 
 // The first so many attempts were all made, and didn't fit.
 spec fn are_undone(attempts: [Attempt], count: Int) -> Bool {

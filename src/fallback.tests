@@ -3,7 +3,7 @@
 import ./areas
 import ./helpers { model_branch, profile, stake_of }
 import ./numbers
-import ./runner { Halt }
+import ./reasons { Halt }
 import ./section { Side }
 
 const survey_edge = 9

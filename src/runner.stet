@@ -6,19 +6,13 @@ import ./ground { Point, Profile, is_on_ground }
 import ./meeting { Gradient, Ray }
 import ./numbers { Length, NonNegative, Number }
 import ./pen { Distance, Extent, Pen, Plumb, Stuck }
+import ./reasons { BadNumber, Halt, Misfit, halt, misfit }
 import ./section { Arm, Attempt, Heading, Part, Piece, Section, Side, Slant, Statement }
 
 pub data Staked { stake: Point, areas: Areas, branch: Branch, undone: List<Undone> }
 
 // An attempt that didn't fit, and wasn't inside another that didn't.
 pub data Undone { label: Text, reason: Text }
-
-// Says why there's no stake.
-pub data Halt { reason: Text }
-
-// Says why the section doesn't fit this place. It's the only failure that a `try` recovers from,
-// and becomes a Halt if none does. Every mistake is a Halt from the start.
-data Misfit { reason: Text }
 
 // A loop that never finds the ground has to end in a reason, like any other location. Each
 // statement, each pass of a loop and each attempt that has no statements is one step. A real
@@ -133,12 +127,12 @@ pub fn stake_side(
   }
 
   if run.pen.depth != 0 {
-    fail Halt { reason: "the section ends {depth_text(run.pen.depth)}" }
+    fail Halt { reason: "the section ends {reasons.depth_text(run.pen.depth)}" }
   }
 
   // The section is over, so no `try` falls back to make room for the setback.
   stake = run.pen.stake(setback) catch Stuck(stuck) {
-    fail Halt { reason: run.describe(stuck, "setback", seeks: false) }
+    fail Halt { reason: reasons.stuck_text(stuck, run.pen, side, "setback", seeks: false) }
   }
 
   Staked {
@@ -147,14 +141,6 @@ pub fn stake_side(
     branch: run.branch,
     undone: run.undone,
   }
-}
-
-fn halt(line: Int, reason: Str) -> Halt { Halt { reason: "line {line}: {reason}" } }
-fn misfit(line: Int, reason: Str) -> Misfit { Misfit { reason: "line {line}: {reason}" } }
-
-fn depth_text(depth: Int) -> Text {
-  amount = numbers.exact_text(Number.units(depth.abs()))
-  "{amount} {if depth > 0 { "below" } else { "above" }} the ground"
 }
 
 // Statements hold other statements, so the methods that run them call each other, and a proof can't
@@ -310,7 +296,7 @@ fn Run.attempt(edit self, attempt: Attempt) {
 
   @steps = trial.steps
   if trial.pen.depth != 0 {
-    fail misfit(attempt.line, "the attempt ends {depth_text(trial.pen.depth)}")
+    fail misfit(attempt.line, "the attempt ends {reasons.depth_text(trial.pen.depth)}")
   }
 
   @pen = take trial.pen
@@ -365,7 +351,7 @@ fn Run.perform(edit self, statement: Statement) {
     :only(side, body) => if side == @side { @block(body) }
     :refuse(reason) => fail misfit(statement.line, reason)
     :piece(piece) => @draw(piece) catch Stuck(stuck) {
-      reason = @describe(stuck, piece.kind.name, piece.seeks)
+      reason = reasons.stuck_text(stuck, @pen, @side, piece.kind.name, piece.seeks)
       match stuck {
         :left_survey | :crossed(_) | :away_from_ground => fail misfit(statement.line, reason)
         :out_of_range => fail halt(statement.line, reason)
@@ -391,14 +377,6 @@ fn Run.place(self) -> Place {
 
 fn Run.value(self, formula: Formula) -> Number { @place().value(formula) }
 
-table BadNumber         | message: Str {
-  too_large             | "a size, height or slant is beyond 1,000,000"
-  negative_size         | "the size is negative"
-  negative_right_of_way | "the right of way is negative"
-  bad_run               | "the slant's h has to be more than 0"
-  bad_rise              | "a piece that goes up or down needs a slant of more than 0"
-}
-
 fn Run.length(self, formula: Formula) -> Length {
   Length.of(@value(formula).units) else fail BadNumber.too_large
 }
@@ -410,10 +388,7 @@ fn Run.distance(self, formula: Formula) -> Distance {
 fn Run.keep_within(edit self, formula: Formula, line: Int) {
   right_of_way = Distance.of(@length(formula)) else fail BadNumber.negative_right_of_way
   if not @pen.keep_within(right_of_way) {
-    fail misfit(
-      line,
-      "the section is already past the right of way at offset {@offset_text(right_of_way)}",
-    )
+    fail misfit(line, reasons.already_past_text(right_of_way, @side))
   }
 }
 
@@ -451,21 +426,6 @@ fn Run.gradient(self, heading: Heading, slant: Slant?) -> Gradient {
 
   Gradient { run, rise: if heading is :down { -rise } else { rise } }
 }
-
-fn Run.describe(self, stuck: Stuck, name: Str, seeks: Bool) -> Text {
-  edge = @offset_text(@pen.ground.right_edge())
-  match stuck {
-    :left_survey if seeks =>
-      "the {name} leaves the survey at offset {edge} before it meets the ground"
-    :left_survey => "the {name} leaves the survey at offset {edge}"
-    :crossed(right_of_way) =>
-      "the {name} crosses the right of way at offset {@offset_text(right_of_way)}"
-    :away_from_ground => "the {name} heads away from the ground"
-    :out_of_range => "the {name} reaches a height beyond 1,000,000"
-  }
-}
-
-fn Run.offset_text(self, distance: Length) -> Text { numbers.rounded_text(distance * @side.sign) }
 
 // The first so many attempts were all made, and didn't fit.
 spec fn are_undone(attempts: [Attempt], count: Int) -> Bool {

@@ -2,7 +2,8 @@
 import ./areas { Areas }
 import ./ground { Profile, is_on_ground }
 import ./numbers { NonNegative, Number }
-import ./runner { Halt, Staked }
+import ./reasons { Halt }
+import ./runner { Staked }
 import ./section { Section, Side }
 import ./survey { Source, Survey, Terrain }
 

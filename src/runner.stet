@@ -1,13 +1,13 @@
 // Runs a section on one side of the road, at one station, to find its stake.
 import ./areas { Areas }
-import ./formula { Formula, Place }
 import ./branch { Branch }
+import ./formula { Formula, Place }
 import ./ground { Point, Profile, is_on_ground }
-import ./meeting { Gradient, Ray }
-import ./numbers { Length, NonNegative, Number }
-import ./pen { Distance, Extent, Pen, Plumb, Stuck }
+import ./numbers { NonNegative, Number }
+import ./pen { Distance, Pen, Stuck }
+import ./pieces
 import ./reasons { BadNumber, Halt, Misfit, halt, misfit }
-import ./section { Arm, Attempt, Heading, Part, Piece, Section, Side, Slant, Statement }
+import ./section { Arm, Attempt, Part, Piece, Section, Side, Statement }
 
 pub data Staked { stake: Point, areas: Areas, branch: Branch, undone: List<Undone> }
 
@@ -100,12 +100,12 @@ pub fn stake_side(
   claim if has_met_mistake() { fails }
 
   // Only a piece draws anything, and it does so over this side's ground.
-  claim never uses Pen.draw except [Run.draw]
-  claim never uses Pen.seek except [Run.draw]
-  claim never uses Pen.draw_plumb except [Run.draw]
-  claim never uses Pen.seek_plumb except [Run.draw]
-  claim before Run.draw(run, _) {
-    run.station == station and faces(ground, side, run.pen.ground)
+  claim never uses Pen.draw except [pieces.draw]
+  claim never uses Pen.seek except [pieces.draw]
+  claim never uses Pen.draw_plumb except [pieces.draw]
+  claim never uses Pen.seek_plumb except [pieces.draw]
+  claim before pieces.draw(drawing, _, place) {
+    place.station == station and faces(ground, side, drawing.ground)
   }
 
   outward = if side is :left { ground.mirrored() } else { copy ground }
@@ -163,7 +163,7 @@ spec fn has_met_mistake() -> Bool {
   Run.perform failed formula.Fault(_)
     or Run.perform failed BadNumber(_)
     or Run.perform failed TooDeep(_)
-    or Run.draw failed Stuck.out_of_range
+    or pieces.draw failed Stuck.out_of_range
     or Run.take_step failed _
 }
 
@@ -172,8 +172,8 @@ fn Run.block(edit self, statements: [Statement]) {
   claim @follows_from(old self)
   claim if has_met_mistake() { fails Halt }
   claim if (succeeds or fails Misfit) and not statements.is_empty() { @steps > old @steps }
-  claim before Run.draw(run, _) {
-    run.station == old @station and run.pen.ground == old @pen.ground
+  claim before pieces.draw(drawing, _, place) {
+    place.station == old @station and drawing.ground == old @pen.ground
   }
 
   for statement in statements {
@@ -314,19 +314,19 @@ fn Run.perform(edit self, statement: Statement) {
   claim if succeeds and statement.action is :center(height) {
     @pen.outline == [@pen.at]
       and @pen.at.offset == 0
-      and millionths((old self).place(), height) == @pen.at.height
+      and pieces.millionths((old self).place(), height) == @pen.at.height
   }
 
   // A right of way takes effect where it was written, unless there's a nearer one already.
   claim if succeeds and statement.action is :right_of_way(distance) {
-    millionths((old self).place(), distance) is some(written)
+    pieces.millionths((old self).place(), distance) is some(written)
       and @pen.right_of_way is some(nearest)
       and nearest == min(written, (old @pen.right_of_way) else written)
   }
 
   // A piece is drawn as it was written, from where the last one ended.
   claim if succeeds and statement.action is :piece(piece) {
-    is_drawn(piece, (old self).place(), @pen.ground, old @pen.at, @pen.at)
+    pieces.is_drawn(piece, (old self).place(), @pen.ground, old @pen.at, @pen.at)
   }
 
   // Its end is the outline's next corner, unless it has no length.
@@ -336,7 +336,7 @@ fn Run.perform(edit self, statement: Statement) {
 
   match statement.action {
     :assign(slot, value) => @variables[slot] = @value(value)
-    :center(height) => @pen.start_at(@length(height))
+    :center(height) => @pen.start_at(pieces.length(@place(), height))
     :right_of_way(distance) => @keep_within(distance, statement.line)
     :choose(arms) => for arm in arms {
       if @enter_arm(arm) { break }
@@ -350,13 +350,7 @@ fn Run.perform(edit self, statement: Statement) {
     :call(part, arguments) => @call(@parts[part], arguments)
     :only(side, body) => if side == @side { @block(body) }
     :refuse(reason) => fail misfit(statement.line, reason)
-    :piece(piece) => @draw(piece) catch Stuck(stuck) {
-      reason = reasons.stuck_text(stuck, @pen, @side, piece.kind.name, piece.seeks)
-      match stuck {
-        :left_survey | :crossed(_) | :away_from_ground => fail misfit(statement.line, reason)
-        :out_of_range => fail halt(statement.line, reason)
-      }
-    }
+    :piece(piece) => @draw(piece, statement.line)
   }
 }
 
@@ -365,67 +359,39 @@ fn Run.call(edit self, part: Part, arguments: [Formula]) {
   @block(part.body)
 }
 
-fn Run.place(self) -> Place {
-  Place {
-    station: @station,
-    distance: Number.units(@pen.at.offset),
-    height: Number.units(@pen.at.height),
-    depth: Number.units(@pen.depth),
-    variables: @variables,
+fn Run.draw(edit self, piece: Piece, line: Int) {
+  // `@place()` would borrow the whole run, and so the pen that's about to move.
+  place = place_at(@station, @pen.at, @pen.depth, @variables)
+  pieces.draw(edit @pen, piece, place) catch Stuck(stuck) {
+    reason = reasons.stuck_text(stuck, @pen, @side, piece.kind.name, piece.seeks)
+    match stuck {
+      :left_survey | :crossed(_) | :away_from_ground => fail misfit(line, reason)
+      :out_of_range => fail halt(line, reason)
+    }
   }
 }
 
-fn Run.value(self, formula: Formula) -> Number { @place().value(formula) }
-
-fn Run.length(self, formula: Formula) -> Length {
-  Length.of(@value(formula).units) else fail BadNumber.too_large
-}
-
-fn Run.distance(self, formula: Formula) -> Distance {
-  Distance.of(@length(formula)) else fail BadNumber.negative_size
-}
-
 fn Run.keep_within(edit self, formula: Formula, line: Int) {
-  right_of_way = Distance.of(@length(formula)) else fail BadNumber.negative_right_of_way
+  right_of_way =
+    Distance.of(pieces.length(@place(), formula)) else fail BadNumber.negative_right_of_way
   if not @pen.keep_within(right_of_way) {
     fail misfit(line, reasons.already_past_text(right_of_way, @side))
   }
 }
 
-fn Run.draw(edit self, piece: Piece) {
-  claim if succeeds {
-    is_drawn(piece, (old self).place(), @pen.ground, old @pen.at, @pen.at)
+fn Run.place(self) -> Place { place_at(@station, @pen.at, @pen.depth, @variables) }
+
+fn place_at(station: Number, at: Point, depth: Int, variables: [Number]) -> Place {
+  Place {
+    station,
+    distance: Number.units(at.offset),
+    height: Number.units(at.height),
+    depth: Number.units(depth),
+    variables,
   }
-
-  claim @pen.outline == old @pen.outline or @pen.outline == old @pen.outline + [@pen.at]
-
-  size = piece.size.map(formula => @distance(formula))
-  if piece.slant is none and piece.heading is not :out {
-    way: Plumb = if piece.heading is :up { :up } else { :down }
-    if size is some(height) and not piece.seeks { return @pen.draw_plumb(way, height) }
-    return @pen.seek_plumb(way, size)
-  }
-
-  gradient = @gradient(piece.heading, piece.slant)
-  limit = size.map(distance => if piece.heading is :out {
-    Extent.width(distance)
-  } else {
-    Extent.height(distance)
-  })
-
-  if limit is some(extent) and not piece.seeks { return @pen.draw(gradient, extent) }
-  @pen.seek(gradient, limit)
 }
 
-fn Run.gradient(self, heading: Heading, slant: Slant?) -> Gradient {
-  given = slant else return Gradient { run: 1, rise: 0 }
-  run = @length(given.run)
-  rise = @length(given.rise)
-  if run <= 0 { fail BadNumber.bad_run }
-  if heading is not :out and rise <= 0 { fail BadNumber.bad_rise }
-
-  Gradient { run, rise: if heading is :down { -rise } else { rise } }
-}
+fn Run.value(self, formula: Formula) -> Number { @place().value(formula) }
 
 // The first so many attempts were all made, and didn't fit.
 spec fn are_undone(attempts: [Attempt], count: Int) -> Bool {
@@ -447,52 +413,4 @@ pub spec fn faces(ground: Profile, side: Side, outward: Profile) -> Bool {
     point.offset == -ground.points[ground.points.size - 1 - i].offset
       and point.height == ground.points[ground.points.size - 1 - i].height
   }
-}
-
-// The piece, with its numbers worked out at this place, runs from `start` to `end`. A slope or a
-// shelf seeks the ground whatever else it says.
-spec fn is_drawn(piece: Piece, place: Place, ground: Profile, start: Point, end: Point) -> Bool {
-  seeks = piece.seeks or piece.kind is :slope | :shelf
-  var size: Distance? = none
-  if piece.size is some(formula) {
-    length = millionths(place, formula) else return false
-    if length < 0 { return false }
-    size = length
-  }
-
-  if piece.slant is none and piece.heading is not :out {
-    way: Plumb = if piece.heading is :up { :up } else { :down }
-    if seeks {
-      return pen.is_plumb_seeking_end(ground, start, way, size, end)
-    }
-
-    return size is some(height) and pen.climb(start, way, end) == height
-  }
-
-  gradient = gradient_of(piece, place) else return false
-  ray = Ray { start, gradient }
-  limit = size.map(distance => if piece.heading is :out {
-    Extent.width(distance)
-  } else {
-    Extent.height(distance)
-  })
-
-  if seeks { return pen.is_seeking_end(ground, ray, limit, end) }
-  limit is some(extent) and pen.is_fixed_end(ray, extent, end)
-}
-
-spec fn gradient_of(piece: Piece, place: Place) -> Gradient? {
-  slant = piece.slant else return Gradient { run: 1, rise: 0 }
-  run = try millionths(place, slant.run)
-  rise = try millionths(place, slant.rise)
-  match piece.heading {
-    :out if run > 0 => Gradient { run, rise }
-    :up if run > 0 and rise > 0 => Gradient { run, rise }
-    :down if run > 0 and rise > 0 => Gradient { run, rise: -rise }
-    else => none
-  }
-}
-
-spec fn millionths(place: Place, formula: Formula) -> Length? {
-  if place.value(formula) returns number { Length.of(number.units) } else { none }
 }

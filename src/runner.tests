@@ -502,7 +502,7 @@ table Odd  | text: Str {
 
 data OddPiece {
   kind: section.Kind,
-  heading: Heading,
+  heading: section.Heading,
   size: Odd?,
   slant: (Odd, Odd)?,
   repeats: Bool,

@@ -2,8 +2,8 @@
 import ./ground { Point, Profile }
 import ./numbers { NonNegative, Number }
 import ./parser
-import ./runner { Staked }
 import ./section { Side }
+import ./stake { Staked }
 
 // These two let a test write positions in whole units and not in millionths.
 pub fn point(offset: Number, height: Number) -> Point {
@@ -22,7 +22,7 @@ pub fn stake_of(
   station: Number = 0,
   setback: NonNegative = 0,
 ) -> Staked {
-  runner.stake_side(parser.parse(source), station, side, ground, setback)
+  stake.stake_side(parser.parse(source), station, side, ground, setback)
 }
 
 // How the models write a branch. It must share no code with `Branch.text`, which it checks.

@@ -6,8 +6,8 @@ import csv
 import unicode
 import ./areas
 import ./numbers { Number }
-import ./runner { Staked }
 import ./section { Side }
+import ./stake { Staked }
 import ./staking { Job, Row, Stakes }
 
 // `unstaked` counts the rows that have a reason.

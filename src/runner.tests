@@ -1,5 +1,8 @@
 import runtime
 import scan
+import ./areas
+import ./ground { Profile }
+import ./numbers { NonNegative }
 import ./helpers { model_branch, profile, stake_of }
 
 fn flat() -> Profile { profile([(-40, 100), (50, 100)]) }

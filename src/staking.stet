@@ -3,8 +3,8 @@ import ./areas { Areas }
 import ./ground { Profile, is_on_ground }
 import ./numbers { NonNegative, Number }
 import ./reasons { Halt }
-import ./runner { Staked }
 import ./section { Section, Side }
+import ./stake { Staked }
 import ./survey { Source, Survey, Terrain }
 
 // If `only` names a side, the other is left out.
@@ -76,7 +76,7 @@ type SideOutcome = done(Staked?) | halted(Text)
 fn Job.side_outcome(self, station: Number, side: Side, terrain: Terrain) -> SideOutcome {
   if @only is some(wanted) and wanted != side { return :done(none) }
 
-  staked = runner.stake_side(@section, station, side, terrain.profile, @setback) catch Halt(halt) {
+  staked = stake.stake_side(@section, station, side, terrain.profile, @setback) catch Halt(halt) {
     return :halted(halt.reason)
   }
 
@@ -135,7 +135,7 @@ pub spec fn Job.is_outcome(self, station: Number, outcome: Outcome) -> Bool {
 // The stake, the areas and the branch all come from one run of the section on that side.
 spec fn Job.is_side(self, station: Number, side: Side, ground: Profile, given: Staked?) -> Bool {
   if @only is some(wanted) and wanted != side { return given is none }
-  if runner.stake_side(@section, station, side, ground, @setback) returns staked {
+  if stake.stake_side(@section, station, side, ground, @setback) returns staked {
     given == staked
   } else {
     false
@@ -144,5 +144,5 @@ spec fn Job.is_side(self, station: Number, side: Side, ground: Profile, given: S
 
 spec fn Job.halts(self, station: Number, side: Side, ground: Profile) -> Bool {
   (@only is none or @only == side)
-    and runner.stake_side(@section, station, side, ground, @setback) fails Halt
+    and stake.stake_side(@section, station, side, ground, @setback) fails Halt
 }

@@ -13,14 +13,14 @@ pub fn Profile.right_edge(self) -> Length { @points[@points.size - 1].offset }
 pub fn Profile.covers(self, offset: Int) -> Bool { @left_edge() <= offset <= @right_edge() }
 
 // Segment i of the ground runs from point i - 1 to point i. Returns the first that includes the
-// offset, with no search if that's the `likely` one.
-pub fn Profile.segment_at(self, offset: Length, likely: Int? = none) -> Int {
+// offset, with no search if `likely_segment` is a right guess at it.
+pub fn Profile.segment_at(self, offset: Length, likely_segment: Int? = none) -> Int {
   require @covers(offset)
   claim 1 <= result < @points.size
   claim @points[result - 1].offset <= offset <= @points[result].offset
   claim result == 1 or @points[result - 1].offset < offset
 
-  if likely is some(i)
+  if likely_segment is some(i)
       and 1 <= i < @points.size
       and @points[i - 1].offset < offset <= @points[i].offset {
     return i
@@ -29,12 +29,12 @@ pub fn Profile.segment_at(self, offset: Length, likely: Int? = none) -> Int {
   max(@points.partition_point(point => point.offset < offset), 1)
 }
 
-pub fn Profile.point_at(self, offset: Length, likely: Int? = none) -> Point {
+pub fn Profile.point_at(self, offset: Length, likely_segment: Int? = none) -> Point {
   require @covers(offset)
   claim result.offset == offset and is_on_ground(self, result)
   claim result.height == @height_at(offset)
 
-  segment = @segment_at(offset, likely)
+  segment = @segment_at(offset, likely_segment)
   a = @points[segment - 1]
   b = @points[segment]
   height = numbers.interpolate(a.offset, a.height, b.offset, b.height, offset)

@@ -20,8 +20,8 @@ expect profile([(-1, 5), (0, 6), (4, 7)]).mirrored() == profile([(-4, 7), (0, 6)
 test "a guess at the segment, right or wrong, changes no height" (guess: Int) {
   hill = profile([(-10, 100), (0, 105), (3, 104), (4, 90)])
   for offset in -10_000_000..=4_000_000 by 500_000 {
-    for likely in [guess, 0, 1, 2, 3, 4] {
-      expect hill.point_at(offset, likely) == hill.point_at(offset)
+    for likely_segment in [guess, 0, 1, 2, 3, 4] {
+      expect hill.point_at(offset, likely_segment) == hill.point_at(offset)
     }
   }
 }

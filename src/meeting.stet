@@ -12,9 +12,14 @@ pub data Gradient { run: Length, rise: Length } where run > 0
 pub data Ray { start: Point, gradient: Gradient }
 
 // A touch is a meeting. The search ends with the segment of ground that goes past `reach`, so a
-// meeting that's further out than that offset may not be found. `likely` is a guess at the segment
-// that the ray starts over.
-pub fn first_meeting(ground: Profile, ray: Ray, reach: Length, likely: Int? = none) -> Point? {
+// meeting that's further out than that offset may not be found. `likely_segment` is a guess at the
+// segment that the ray starts over.
+pub fn first_meeting(
+  ground: Profile,
+  ray: Ray,
+  reach: Length,
+  likely_segment: Int? = none,
+) -> Point? {
   require ground.covers(ray.start.offset)
   claim never panics
 
@@ -30,7 +35,7 @@ pub fn first_meeting(ground: Profile, ray: Ray, reach: Length, likely: Int? = no
   claim if result is none { is_clear_before(ground, ray, reach + 1) }
 
   points = ground.points
-  first = ground.segment_at(ray.start.offset, likely)
+  first = ground.segment_at(ray.start.offset, likely_segment)
   side = ground_side(points[first - 1], points[first], ray.start)
   proof gap_at_start(points[first - 1], points[first], ray)
   if side == 0 { return ray.start }

@@ -31,9 +31,10 @@ pub type Pen {
   // The nearest that it has been given.
   pub readonly right_of_way: Distance? = none,
 
-  // The segment of ground that was last under the pen. A short piece will likely stay over it,
-  // which saves searching a detailed survey at each step. It makes no difference to any answer.
-  segment: Int,
+  // A guess at the segment of ground that's under the pen, which saves searching a detailed survey
+  // at each short piece. `move_to` renews it, but `land` doesn't, since that would take a search
+  // and a meeting usually ends the section. A wrong guess changes no answer.
+  likely_segment: Int,
 }
   claim @ground.covers(@at.offset), @at.offset >= 0
   claim is_outline(@ground, @outline), @outline[@outline.size - 1] == @at
@@ -54,8 +55,8 @@ pub fn Pen.at_center(take ground: Profile) -> Pen? {
 
   if not ground.covers(0) { return none }
   at = ground.point_at(0)
-  segment = ground.segment_at(0)
-  Pen { ground: Frozen.of(ground), at, depth: 0, outline: [at], segment }
+  likely_segment = ground.segment_at(0)
+  Pen { ground: Frozen.of(ground), at, depth: 0, outline: [at], likely_segment }
 }
 
 // Starts the outline at this height on the center line.
@@ -133,26 +134,39 @@ pub fn Pen.seek(edit self, gradient: Gradient, limit: Extent?) {
   if @depth == 0 { return }
 
   ray = Ray { start: @at, gradient }
-  end = limit.map(extent => target(@at, gradient, extent))
+  boundary = @boundary()
+  at_limit = limit.map(extent => target(@at, gradient, extent))
 
   // A detailed survey may have thousands of points beyond where this piece has to stop.
-  furthest = @boundary().offset
-  reach = if end is some(last) and last.offset < furthest { Int(last.offset) } else { furthest }
-  found = meeting.first_meeting(@ground, ray, reach, @segment)
-  if found is some(point) and (end is not some(last) or not is_past(@at, point, last)) {
-    if point.offset > @boundary().offset { fail @boundary().stuck }
+  reach = nearer_offset(boundary, at_limit)
+  met = meeting.first_meeting(@ground, ray, reach, @likely_segment)
+  if met is some(point) and not is_past(@at, point, at_limit) {
+    if point.offset > boundary.offset { fail boundary.stuck }
     return @land(point)
   }
 
-  reached = @point_of(end else fail @boundary().stuck)
-  surface = @ground.point_at(reached.offset, @segment)
-  if (surface.height - reached.height).sign() != -@depth.sign() { return @move_to(reached) }
+  end = @point_of(at_limit else fail boundary.stuck)
+  spec clear_to = met?.offset else (reach + 1)
 
-  // Rounding the end took it through ground that the exact line was just short of. If that's a
-  // cliff's face, the ground at the rounded offset is far from the line, but the meeting isn't.
-  if found is some(point) and point.offset == reached.offset { return @land(point) }
-  spec clear_to = found?.offset else (reach + 1)
-  proof ground_is_on_ray(@ground, ray, clear_to, reached)
+  // No meeting comes before the end.
+  prove end.offset <= clear_to and is_clear_before(@ground, ray, end.offset)
+  proof ground_is_on_ray(@ground, ray, clear_to, end)
+  @stop_at_limit(end, later_meeting: met)
+}
+
+// Ends a seeking piece that gets to its limit before any meeting. Rounding that end can still take
+// it through the ground, and then it has met the ground after all.
+fn Pen.stop_at_limit(edit self, end: Point, later_meeting: Point?) {
+  proved require @ground.covers(end.offset), end.offset >= @at.offset
+  proved require is_within(@right_of_way, end.offset)
+  proved require if later_meeting is some(point) { is_on_ground(@ground, point) }
+
+  surface = @ground.point_at(end.offset, @likely_segment)
+  is_through_ground = (surface.height - end.height).sign() == -@depth.sign()
+  if not is_through_ground { return @move_to(end) }
+
+  // On a cliff's face, the surface at the rounded offset is far from the line. The meeting isn't.
+  if later_meeting is some(point) and point.offset == end.offset { return @land(point) }
   @land(surface)
 }
 
@@ -226,8 +240,8 @@ fn Pen.move_to(edit self, point: Point) {
 
   if point == @at { return }
 
-  @segment = @ground.segment_at(point.offset, @segment)
-  @depth = @ground.point_at(point.offset, @segment).height - point.height
+  @likely_segment = @ground.segment_at(point.offset, @likely_segment)
+  @depth = @ground.point_at(point.offset, @likely_segment).height - point.height
   @at = point
   @outline.push(point)
 }
@@ -258,8 +272,18 @@ fn target(start: Point, gradient: Gradient, extent: Extent) -> Target {
   }
 }
 
-// Both points are on one line from the start. Heights settle it if the offsets round the same.
-fn is_past(start: Point, point: Point, end: Target) -> Bool {
+fn nearer_offset(boundary: Boundary, at_limit: Target?) -> Int {
+  if at_limit is some(end) and end.offset < boundary.offset {
+    Int(end.offset)
+  } else {
+    boundary.offset
+  }
+}
+
+// Returns whether the point is past the limit, if there is one. Both are on one line from the
+// start, so heights settle it if the offsets round the same.
+fn is_past(start: Point, point: Point, at_limit: Target?) -> Bool {
+  end = at_limit else return false
   if point.offset != end.offset { return point.offset > end.offset }
   (point.height - start.height).abs() > (end.height - start.height).abs()
 }

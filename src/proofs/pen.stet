@@ -44,14 +44,22 @@ proof fn ground_keeps_side(profile: Profile, ray: Ray, end: Int, offset: Length,
 // Ground that's between a clear ray and that ray's rounded end is as near to the ray as the end is.
 proof fn ground_is_on_ray(profile: Profile, ray: Ray, clear_to: Int, end: Point) {
   require profile.covers(ray.start.offset), profile.covers(end.offset)
-  require ray.start.offset <= end.offset < clear_to, is_on_ray(ray, end)
+  require ray.start.offset <= end.offset, is_on_ray(ray, end)
   require is_clear_before(profile, ray, clear_to)
-  require depth_of(profile, ray.start).sign() * depth_of(profile, end).sign() < 0
-  claim is_on_ray(ray, profile.point_at(end.offset))
+  claim if end.offset < clear_to and is_across(profile, ray.start, end) {
+    is_on_ray(ray, profile.point_at(end.offset))
+  }
+
+  if end.offset >= clear_to or not is_across(profile, ray.start, end) { return }
 
   side = if meeting.keeps_side(profile, ray, clear_to, 1) { 1 } else { -1 }
   ground_keeps_side(profile, ray, clear_to, ray.start.offset, side)
   ground_keeps_side(profile, ray, clear_to, end.offset, side)
   prove depth_of(profile, ray.start).sign() == side
   mul_nonnegative(-side * depth_of(profile, end), ray.gradient.run)
+}
+
+// One point is above the ground, and the other is below it.
+spec fn is_across(profile: Profile, a: Point, b: Point) -> Bool {
+  depth_of(profile, a).sign() * depth_of(profile, b).sign() < 0
 }

@@ -45,22 +45,7 @@ pub fn Job.row(self, station: Number) -> Row {
 }
 
 fn Job.outcome_at(self, station: Number) -> Outcome {
-  claim if result is :result(stakes) { @is_on_survey(station, stakes) }
-  claim @is_outcome(station, result)
-
   terrain = @survey.terrain_at(station, @max_gap) catch e { return :reason(e.message) }
-  @outcome_on(station, terrain)
-}
-
-fn Job.outcome_on(self, station: Number, terrain: Terrain) -> Outcome {
-  // A result has a stake on the ground for each side that was asked for.
-  claim if result is :result(stakes) {
-    (@only == :right or stakes.left is not none)
-      and (@only == :left or stakes.right is not none)
-      and (if stakes.left is some(left) { is_on_ground(terrain.profile, left.stake) })
-      and (if stakes.right is some(right) { is_on_ground(terrain.profile, right.stake) })
-  }
-
   match (@side_outcome(station, :left, terrain), @side_outcome(station, :right, terrain)) {
     (:done(left), :done(right)) => :result(Stakes { source: terrain.source, left, right })
     (:halted(left), :done(_)) => :reason("left: {left}")

@@ -160,6 +160,8 @@ fn run(options: Options) -> u8 {
   )
 }
 
+// The claims of `run` depend on this being one call. They can't name its locals, so they get the
+// job, the locations and the report from this call's arguments and result.
 fn make_report(job: Job, locations: [Number], options: Options) -> Report {
   if options.csv {
     report.as_csv(job, locations, options.why)

@@ -23,13 +23,8 @@ pub fn as_table(job: Job, stations: [Number], with_why: Bool) -> Report {
 
   claim result.unstaked == stations.count(station => job.row(station).outcome is :reason(_))
 
-  var lines: List<List<Text>> = [headings(table_headings, with_why)], unstaked = 0
-  for station in stations {
-    row = job.row(station)
-    lines.push(table_cells(row, with_why))
-    if row.outcome is :reason(_) { unstaked += 1 }
-  }
-
+  var lines: List<List<Text>> = [headings(table_headings, with_why)]
+  unstaked = each_row(job, stations, row => lines.push(table_cells(row, with_why)))
   text =
     unicode.format_table(lines, [:right, :left, :right, :right, :right, :right, :right, :right])
   Report { text, unstaked }
@@ -41,15 +36,33 @@ pub fn as_csv(job: Job, stations: [Number], with_why: Bool) -> Report {
       + stations.flat_map(station => csv_line(csv_cells(job.row(station), with_why)))
   claim result.unstaked == stations.count(station => job.row(station).outcome is :reason(_))
 
-  var writer = csv.Writer.for_programs(',', line_ending: :lf), unstaked = 0
+  var writer = csv.Writer.for_programs(',', line_ending: :lf)
   writer.write_row(headings(csv_headings, with_why))
+  spec var done = 0
+  unstaked = each_row(job, stations, row => {
+    // The writer holds the rows so far.
+    invariant 0 <= done <= stations.size
+      and writer.pending_text()
+        == csv_line(headings(csv_headings, with_why))
+          + stations[..done].flat_map(station => csv_line(csv_cells(job.row(station), with_why)))
+
+    writer.write_row(csv_cells(row, with_why))
+    spec done += 1
+  })
+
+  Report { text: writer.take_text(), unstaked }
+}
+
+// Works out the rows one at a time, and hands each on. Returns how many have a reason.
+fn each_row(job: Job, stations: [Number], add: fn(Row)) -> Size {
+  var unstaked = 0
   for station in stations {
     row = job.row(station)
-    writer.write_row(csv_cells(row, with_why))
+    add(row)
     if row.outcome is :reason(_) { unstaked += 1 }
   }
 
-  Report { text: writer.take_text(), unstaked }
+  unstaked
 }
 
 const table_headings: List<Text> = [

@@ -17,13 +17,13 @@ pub fn as_table(job: Job, stations: [Number], with_why: Bool) -> Report {
   claim any unicode.format_table(lines, _) returned text {
     result.text == text
       and lines
-        == [headings(table_headings, with_why)]
+        == [table_headings(with_why)]
           + stations.map(station => table_cells(job.row(station), with_why))
   }
 
   claim result.unstaked == stations.count(station => job.row(station).outcome is :reason(_))
 
-  var lines: List<List<Text>> = [headings(table_headings, with_why)]
+  var lines: List<List<Text>> = [table_headings(with_why)]
   unstaked = each_row(job, stations, row => lines.push(table_cells(row, with_why)))
   text =
     unicode.format_table(lines, [:right, :left, :right, :right, :right, :right, :right, :right])
@@ -32,18 +32,18 @@ pub fn as_table(job: Job, stations: [Number], with_why: Bool) -> Report {
 
 pub fn as_csv(job: Job, stations: [Number], with_why: Bool) -> Report {
   claim result.text
-    == csv_line(headings(csv_headings, with_why))
+    == csv_line(csv_headings(with_why))
       + stations.flat_map(station => csv_line(csv_cells(job.row(station), with_why)))
   claim result.unstaked == stations.count(station => job.row(station).outcome is :reason(_))
 
   var writer = csv.Writer.for_programs(',', line_ending: :lf)
-  writer.write_row(headings(csv_headings, with_why))
+  writer.write_row(csv_headings(with_why))
   spec var done = 0
   unstaked = each_row(job, stations, row => {
     // The writer holds the rows so far.
     invariant 0 <= done <= stations.size
       and writer.pending_text()
-        == csv_line(headings(csv_headings, with_why))
+        == csv_line(csv_headings(with_why))
           + stations[..done].flat_map(station => csv_line(csv_cells(job.row(station), with_why)))
 
     writer.write_row(csv_cells(row, with_why))
@@ -65,25 +65,51 @@ fn each_row(job: Job, stations: [Number], add: fn(Row)) -> Size {
   unstaked
 }
 
-const table_headings: List<Text> = [
-  "station", "ground", "L offset", "L height", "R offset", "R height", "cut", "fill",
-  "branch or reason",
-]
+table TableColumn  | heading: Str {
+  station          | "station"
+  ground           | "ground"
+  left_offset      | "L offset"
+  left_height      | "L height"
+  right_offset     | "R offset"
+  right_height     | "R height"
+  cut_area         | "cut"
+  fill_area        | "fill"
+  branch_or_reason | "branch or reason"
+  why              | "why"
+}
 
-const csv_headings: List<Text> = [
-  "station", "ground", "left_offset", "left_height", "right_offset", "right_height", "cut_area",
-  "fill_area", "left_branch", "right_branch", "reason",
-]
+// Each one's name is its heading.
+type CsvColumn =
+  | station
+  | ground
+  | left_offset
+  | left_height
+  | right_offset
+  | right_height
+  | cut_area
+  | fill_area
+  | left_branch
+  | right_branch
+  | reason
+  | why
 
-fn headings(take usual: List<Text>, with_why: Bool) -> List<Text> {
-  if with_why { usual.push("why") }
-  usual
+fn table_headings(with_why: Bool) -> List<Text> {
+  TableColumn.all
+    .filter(column => with_why or column is not :why)
+    .map(column => copy column.heading)
+}
+
+fn csv_headings(with_why: Bool) -> List<Text> {
+  CsvColumn.all.filter(column => with_why or column is not :why).map(column => copy column.name)
 }
 
 fn table_cells(row: Row, with_why: Bool) -> List<Text> {
-  claim result.size == (if with_why { 10 } else { 9 }) and shows_measurements(result, row, "-")
-  claim if with_why { result[9] == why(row) }
-  claim if row.outcome is :reason(reason) { result[8] == "NO STAKES: {reason}" }
+  claim result.size == TableColumn.all.size - (if with_why { 0 } else { 1 })
+  claim shows_measurements(result, row, "-")
+  claim if with_why { result[Int(TableColumn.why)] == why(row) }
+  claim if row.outcome is :reason(reason) {
+    result[Int(TableColumn.branch_or_reason)] == "NO STAKES: {reason}"
+  }
 
   note = match row.outcome {
     :result(stakes) => branches(stakes)
@@ -96,12 +122,16 @@ fn table_cells(row: Row, with_why: Bool) -> List<Text> {
 }
 
 fn csv_cells(row: Row, with_why: Bool) -> List<Text> {
-  claim result.size == (if with_why { 12 } else { 11 }) and shows_measurements(result, row, "")
-  claim if with_why { result[11] == why(row) }
+  claim result.size == CsvColumn.all.size - (if with_why { 0 } else { 1 })
+  claim shows_measurements(result, row, "")
+  claim if with_why { result[Int(CsvColumn.why)] == why(row) }
   claim match row.outcome {
-    :result(stakes) =>
-      result[8] == branch(stakes.left) and result[9] == branch(stakes.right) and result[10] == ""
-    :reason(reason) => result[8] == "" and result[9] == "" and result[10] == reason
+    :result(stakes) => result[Int(CsvColumn.left_branch)] == branch(stakes.left)
+      and result[Int(CsvColumn.right_branch)] == branch(stakes.right)
+      and result[Int(CsvColumn.reason)] == ""
+    :reason(reason) => result[Int(CsvColumn.left_branch)] == ""
+      and result[Int(CsvColumn.right_branch)] == ""
+      and result[Int(CsvColumn.reason)] == reason
   }
 
   notes: List<Text> = match row.outcome {
@@ -160,21 +190,26 @@ spec fn csv_line(cells: [Text]) -> [u8] { csv.format_row(cells, cells.size, ',')
 
 // Each of the row's numbers is in its own column, and a row with a reason shows only its station.
 spec fn shows_measurements(cells: [Text], row: Row, missing: Str) -> Bool {
-  cells.size >= 8 and numbers.is_exact_text(cells[0], row.station) and match row.outcome {
-    :result(stakes) => cells[1] == stakes.source.name
-      and shows_stake(cells[2], cells[3], stakes.left, missing)
-      and shows_stake(cells[4], cells[5], stakes.right, missing)
+  [station, ground, left_offset, left_height, right_offset, right_height, cut, fill, ..] =
+    cells else return false
+
+  numbers.is_exact_text(station, row.station) and match row.outcome {
+    :result(stakes) => ground == stakes.source.name
+      and shows_stake(left_offset, left_height, stakes.left, missing)
+      and shows_stake(right_offset, right_height, stakes.right, missing)
       and numbers.is_rounded_text(
-        cells[6],
+        cut,
         (stakes.left?.areas.cut else 0) + (stakes.right?.areas.cut else 0),
         1_000_000_000,
       )
       and numbers.is_rounded_text(
-        cells[7],
+        fill,
         (stakes.left?.areas.fill else 0) + (stakes.right?.areas.fill else 0),
         1_000_000_000,
       )
-    :reason(_) => every i in 1..8 { cells[i] == missing }
+    :reason(_) => [ground, cut, fill].all(cell => cell == missing)
+      and shows_stake(left_offset, left_height, none, missing)
+      and shows_stake(right_offset, right_height, none, missing)
   }
 }
 

@@ -6,12 +6,12 @@ const hillside_section: [u8] = embed "../examples/hillside.section"
 const hillside_survey: [u8] = embed "../examples/hillside.csv"
 
 // On level ground at height 0, this is in fill until station 50 and in cut after it.
-const plain_section = """
+pub const plain_section = """
   center height along(0: 2, 100: -2)
   lane out along(0: 3, 100: 5)
   if cut \{ slope up at 1h:1v } else as fill \{ slope down at 2h:1v }
   """
-const flat_survey = "station,offset,height\n0,-20,0\n0,20,0\n100,-20,0\n100,20,0\n"
+pub const flat_survey = "station,offset,height\n0,-20,0\n0,20,0\n100,-20,0\n100,20,0\n"
 
 // Runs the command on a simulated machine, where the section is in the file "road" and the survey
 // in "ground". The test fails if that takes more than `memory` bytes.
@@ -229,29 +229,6 @@ test "bad input prints no rows, and exits with 2" with scenarios {
     == refusal("--every would start at 101.000, which is after its end at 100.000")
 }
 
-test "a right of way varies along the road, and gives each location its own reason" with scenarios {
-  section = """
-    center height 100
-    right of way along(0: 8, 10: 7.999, 20: 3, 30: 20, 40: 20)
-    lane out 4
-    if station == 30 \{ right \{ right of way 3 } }
-    if station == 40 \{ left \{ right of way -20 } }
-    right of way 30
-    slope down at 2h:1v
-    """
-  printed = """
-    station,ground,left_offset,left_height,right_offset,right_height,cut_area,fill_area,left_branch,right_branch,reason
-    0.000,surveyed,-8.000,98.000,8.000,98.000,0.000,24.000,none,none,
-    10.000,,,,,,,,,,left: line 7: the slope crosses the right of way at offset -7.999 | right: line 7: the slope crosses the right of way at offset 7.999
-    20.000,,,,,,,,,,left: line 3: the lane crosses the right of way at offset -3.000 | right: line 3: the lane crosses the right of way at offset 3.000
-    30.000,,,,,,,,,,right: line 4: the section is already past the right of way at offset 3.000
-    40.000,,,,,,,,,,left: line 5: the right of way is negative
-
-    """
-  survey = survey_of("0,-40,98 0,40,98 40,-40,98 40,40,98")
-  expect stakeout(section, survey, "--csv --every 10") == partly_staked(printed, "4 of 5")
-}
-
 test "a slope falls back to a steeper one, and then to a wall" with scenarios {
   section = """
     center height 100
@@ -424,142 +401,6 @@ test "--why adds a last column to the table" with scenarios {
   survey = survey_of("0,-20,0 0,9,0 1,-20,0 1,9,0")
   expect stakeout(section, survey, "--why --at 0 --at 0.5 --at 2")
     == partly_staked(printed, "1 of 3")
-}
-
-const cut_or_fill = """
-  center height 100
-  lane out 4
-  if cut \{ slope up at 1h:1v } else as fill \{ slope down at 2h:1v }
-  """
-
-test "--setback moves the stakes outward, and leaves the areas and the branch" with scenarios {
-  printed = """
-    station  ground    L offset  L height  R offset  R height     cut    fill  branch or reason
-      0.000  surveyed    -9.500    98.000     9.500    98.000   0.000  24.000  left: fill | right: fill
-     20.000  surveyed    -8.500   103.000     8.500   103.000  33.000   0.000  left: cut | right: cut
-
-    """
-  survey = survey_of("0,-40,98 0,40,98 20,-40,103 20,40,103")
-  expect stakeout(cut_or_fill, survey, "--setback 1.5") == CommandResult { stdout: printed }
-}
-
-test "a stake that's set back is on its own profile, however the ground bends on the way"
-    with scenarios {
-  printed = """
-    station,ground,left_offset,left_height,right_offset,right_height,cut_area,fill_area,left_branch,right_branch,reason
-    0.000,surveyed,-11.000,95.500,11.000,99.200,0.000,24.000,fill,fill,
-    10.000,interpolated,-7.000,100.000,7.000,100.000,0.000,0.000,fill,fill,
-    20.000,surveyed,-9.000,102.000,9.000,103.000,20.000,0.000,cut,cut,
-
-    """
-  survey = survey_of(
-    "0,-40,81 0,-10,96 0,-9,98 0,0,98 0,9,98 0,10,99 0,40,105"
-      + " 20,-40,102 20,0,102 20,7,102 20,40,118.5"
-  )
-  expect stakeout(cut_or_fill, survey, "--csv --every 10 --setback 3")
-    == CommandResult { stdout: printed }
-}
-
-test "a setback isn't a piece of an attempt, and leaves --why as it was" with scenarios {
-  section = """
-    center height 100
-    lane out 4
-    try as flat \{
-      slope down 2 at 4h:1v
-    } else as wall \{
-      wall down until ground
-    }
-    """
-  printed = """
-    station,ground,left_offset,left_height,right_offset,right_height,cut_area,fill_area,left_branch,right_branch,reason,why
-    0.000,surveyed,-14.000,98.000,,,0.000,16.000,flat,,,
-    20.000,surveyed,-6.000,96.500,,,0.000,12.000,wall,,,left: flat: line 3: the attempt ends 3.000 above the ground
-
-    """
-  survey = survey_of("0,-40,98 0,40,98 20,-44,87 20,-4,97 20,40,97")
-  expect stakeout(section, survey, "--csv --why --side left --setback 2")
-    == CommandResult { stdout: printed }
-}
-
-test "a stake that's set back from the center line moves toward its own side" with scenarios {
-  section = """
-    center height 100
-    wall down until ground
-    """
-  printed = """
-    station,ground,left_offset,left_height,right_offset,right_height,cut_area,fill_area,left_branch,right_branch,reason
-    0.000,surveyed,-0.250,98.950,0.250,99.100,0.000,0.000,none,none,
-
-    """
-  survey = survey_of("0,-10,97 0,0,99 0,10,103")
-  expect stakeout(section, survey, "--csv --setback 0.25") == CommandResult { stdout: printed }
-}
-
-test "a setback starts from the last piece, and a location with a reason keeps it" with scenarios {
-  section = """
-    center height 100
-    lane out 4
-    slope down at 2h:1v
-    ditch down 0.5 at 2h:1v
-    slope up at 2h:1v
-    """
-  printed = """
-    station,ground,left_offset,left_height,right_offset,right_height,cut_area,fill_area,left_branch,right_branch,reason
-    0.000,surveyed,-11.000,98.000,11.000,98.100,1.000,24.000,none,none,
-    20.000,,,,,,,,,,left: line 3: the slope leaves the survey at offset -40.000 before it meets the ground | right: line 3: the slope leaves the survey at offset 40.000 before it meets the ground
-    30.000,,,,,,,,,,after the last surveyed profile
-
-    """
-  survey = survey_of("0,-40,98 0,10,98 0,40,101 20,-40,70 20,40,70")
-  expect stakeout(section, survey, "--csv --at 0 --at 20 --at 30 --setback 1")
-    == partly_staked(printed, "2 of 3")
-}
-
-test "a setback of 0 moves nothing" with scenarios {
-  printed = """
-    station  ground    L offset  L height  R offset  R height     cut    fill  branch or reason
-      0.000  surveyed    -8.000    98.000     8.000    98.000   0.000  24.000  left: fill | right: fill
-     20.000  surveyed    -7.000   103.000     7.000   103.000  33.000   0.000  left: cut | right: cut
-
-    """
-  survey = survey_of("0,-40,98 0,40,98 20,-40,103 20,40,103")
-  expect stakeout(cut_or_fill, survey, "--setback 0") == CommandResult { stdout: printed }
-}
-
-test "a setback beyond the right of way or the survey gives a reason, and no fallback"
-    with scenarios {
-  section = """
-    center height 100
-    right of way along(0: 13, 10: 12.5, 20: 30)
-    lane out 4
-    try as flat \{ slope down at 4h:1v } else as wall \{ wall down until ground }
-    """
-  printed = """
-    station,ground,left_offset,left_height,right_offset,right_height,cut_area,fill_area,left_branch,right_branch,reason,why
-    0.000,surveyed,-13.000,98.000,13.000,98.000,0.000,32.000,flat,flat,,
-    10.000,,,,,,,,,,left: the setback crosses the right of way at offset -12.500 | right: the setback crosses the right of way at offset 12.500,
-    20.000,,,,,,,,,,left: the setback leaves the survey at offset -12.900,
-
-    """
-  survey = survey_of("0,-40,98 0,13,98 10,-40,98 10,40,98 20,-12.9,98 20,40,98")
-  expect stakeout(section, survey, "--csv --why --setback 1") == partly_staked(printed, "2 of 3")
-}
-
-test "a setback is read as the distance of --max-gap is" with scenarios {
-  expect stakeout(plain_section, flat_survey, "--setback -1")
-    == refusal("--setback: can't be negative (see --help)")
-  expect stakeout(plain_section, flat_survey, "--setback {each(0, 1)} --setback 1")
-    == refusal("--setback was given twice (see --help)")
-  for distance in ["-0.000001", "wide", "1m", "1,5", "0.0000001", "99999999999999", ""] {
-    as_gap = stakeout(plain_section, flat_survey, "--max-gap {distance}")
-    expect stakeout(plain_section, flat_survey, "--setback {distance}")
-      == CommandResult { exit_code: 2, stderr: as_gap.stderr.replace("--max-gap", "--setback") }
-  }
-}
-
-test "--help describes --setback" with scenarios {
-  expect stakeout("", "", "--help", operands: "").stdout
-    .contains("--setback DISTANCE  put each stake")
 }
 
 const onto_a_mound = "center height 10; lane out 4; slope down at 2h:1v\n"

@@ -1,34 +1,12 @@
 import runtime
 import scan
 import ./ground { Profile }
-import ./helpers { branch_of, crossing, flat, from_above, hillside, outcome, profile, stake_of }
-import ./numbers { NonNegative }
+import ./helpers { branch_of, crossing, flat, from_above, hillside, outcome, profile }
 
 test "each side has its own ground, and left offsets are negative" {
   source = "center height 102; lane out 4; slope down at 2h:1v"
   expect outcome(source, hillside(), :right) == "5.333 101.333 cut 0.000 fill 6.667"
   expect outcome(source, hillside(), :left) == "-16.000 96.000 cut 0.000 fill 28.000"
-}
-
-test "a width varies along the road" {
-  source =
-    "let w = along(0: 3, 100: 5); center height ground + 2; lane out w; wall down until ground"
-  expect outcome(source, flat(), :right, 25) == "3.500 100.000 cut 0.000 fill 7.000"
-  expect outcome(source, flat(), :right, 101)
-    == "line 1: this station is outside the range of `along`"
-}
-
-test "a ditch passes through the ground, and a slope doesn't" {
-  expect from_above("ditch down 3 at 1h:1v; slope up at 1h:1v")
-    == "4.000 100.000 cut 1.000 fill 2.000"
-  expect from_above("slope down 3 at 1h:1v; slope up at 1h:1v")
-    == "2.000 100.000 cut 0.000 fill 2.000"
-}
-
-test "any piece can go on until the ground" {
-  expect from_above("lane out at -10% until ground") == "20.000 100.000 cut 0.000 fill 20.000"
-  expect from_above("curb up 1; lane out 1; wall down 9 until ground")
-    == "1.000 100.000 cut 0.000 fill 3.000"
 }
 
 test "formulas see the pen, and variables change" {
@@ -129,94 +107,6 @@ test "a side that doesn't reach the ground has a reason and no stake" {
   expect from_above("wall down 2.0001") == "the section ends 0.000100 below the ground"
   expect outcome("center height 0", profile([(1, 0), (2, 0)]))
     == "the center line is outside the survey"
-}
-
-test "a piece that makes no sense has a reason" {
-  expect from_above("lane out -1") == "line 1: the size is negative"
-  expect from_above("lane out 1000001") == "line 1: a size, height or slant is beyond 1,000,000"
-  expect from_above("wall up 1000000") == "line 1: the wall reaches a height beyond 1,000,000"
-  expect from_above("slope up at {each(0, -1)}h:1v")
-    == "line 1: the slant's h has to be more than 0"
-  expect from_above("slope down 1 at {each(0, -1)}%")
-    == "line 1: a piece that goes up or down needs a slant of more than 0"
-}
-
-test "a piece may end at the right of way, and is never cut short by it" {
-  (kind, pieces) = each(
-    ("slope", "slope down at 4h:1v"),
-    ("slope", "slope down 9 at 4h:1v"),
-    ("slope", "slope down 1 at 8h:1v; wall down until ground"),
-    ("shelf", "shelf out 8; wall down until ground"),
-    ("ditch", "ditch down 2 at 4h:1v"),
-    ("lane", "lane out 8; wall down 2"),
-  )
-  expect from_above(pieces).starts_with("8.000 100.000")
-  expect from_above("right of way 8; {pieces}") == from_above(pieces)
-  expect from_above("right of way 7.999999; {pieces}") == crossing(kind, "8.000")
-  expect outcome("center height 102; right of way 5; {pieces}", flat(), :left)
-    == crossing(kind, "-5.000")
-}
-
-test "it's a piece's rounded end that's compared with the right of way" {
-  expect from_above("right of way 0.333333; slope down at 1h:6v").starts_with("0.333 100.000")
-  expect from_above("right of way 0.666666; slope down at 1h:3v") == crossing("slope", "0.667")
-}
-
-test "the survey's edge is the reason only if it's nearer than the right of way" {
-  (kind, piece) =
-    each(("slope", "slope down at 1%"), ("shelf", "shelf out 60"), ("lane", "lane out 60"))
-  expect from_above("right of way 49; {piece}") == crossing(kind, "49.000")
-  expect from_above("right of way 50; {piece}") == crossing(kind, "50.000")
-  expect from_above("right of way 50.000001; {piece}") == from_above(piece)
-}
-
-test "a piece that crosses the right of way is reported for that, and not for its height" {
-  expect from_above("right of way 1; lane out 2 at 1h:1000000v") == crossing("lane", "1.000")
-  expect from_above("right of way 2; lane out 2 at 1h:1000000v")
-    == "line 1: the lane reaches a height beyond 1,000,000"
-}
-
-test "the nearest right of way counts, for the rest of its own side" {
-  limits = each(
-    "right of way 3; right of way 9",
-    "right of way 9; right of way 3",
-    `part fence() { if fill { right of way 3 } }; fence()`,
-    `left { right of way 1 }; right { right of way 3 }`,
-  )
-  expect from_above("{limits}; lane out 4") == crossing("lane", "3.000")
-}
-
-test "a right of way can't be behind the section, negative or too large" {
-  expect from_above("right of way {each(0, 1_000_000)}; wall down 2").starts_with("0.000 100.000")
-  expect from_above("lane out 3; right of way distance; wall down 2").starts_with("3.000 100.000")
-  expect outcome("center height 100; lane out 3\nright of way 2.999", flat(), :left)
-    == "line 2: the section is already past the right of way at offset -2.999"
-  expect from_above("right of way -0.000001") == "line 1: the right of way is negative"
-  expect from_above("right of way {each("1000000.000001", "-1000001")}")
-    == "line 1: a size, height or slant is beyond 1,000,000"
-}
-
-// Returns the right stake to the millionth, or the reason.
-fn set_back(source: Str, ground: Profile, setback: NonNegative) -> Text {
-  staked = stake_of(source, ground, setback: setback) catch Halt(e) { return e.reason }
-  "{Number.units(staked.stake.offset).text()} {Number.units(staked.stake.height).text()}"
-}
-
-test "a setback may end at the right of way or the survey's edge, and is never cut short" {
-  fenced = "center height 100; right of way 50; lane out 4"
-  free = "center height 100; lane out 4"
-  expect set_back(each(fenced, free), flat(), 46) == "50.000000 100.000000"
-
-  too_far: NonNegative = each(46.000001, 1_000_001, Number.units(Int.max_value()))
-  expect set_back(fenced, flat(), too_far)
-    == "the setback crosses the right of way at offset 50.000"
-  expect set_back(free, flat(), too_far) == "the setback leaves the survey at offset 50.000"
-}
-
-test "a stake on a cliff's face stays there unless it's set back" {
-  cliff = profile([(0, 0), (1, 0), (1.000001, 12), (9, 12)])
-  expect set_back("center height 9; shelf out", cliff, 0) == "1.000001 9.000000"
-  expect set_back("center height 9; shelf out", cliff, 0.000001) == "1.000002 12.000000"
 }
 
 test "a hillside is cut on one side and filled on the other" {
@@ -465,75 +355,6 @@ test "an empty attempt that's a step too many is reported on its own line" {
   filled = "center height 100" + "; lane out 0".repeat(9_997)
   expect outcome("{filled}; try \{ refuse \"no\" }\nelse try \{}\nelse \{}", flat())
     == "line 2: the section hasn't ended after 10,000 steps"
-}
-
-// These include the ends of each range, and numbers that have to be rounded.
-table Odd  | text: Str {
-  zero     | "0"
-  tiny     | "0.000001"
-  third    | "1 / 3"
-  one      | "1"
-  negative | "-2"
-  huge     | "1000000"
-  vast     | "9000000000000"
-  lowest   | "-9223372036854.775807 - 0.000001"
-  depth    | "depth"
-  ground   | "ground"
-}
-
-data OddPiece {
-  kind: section.Kind,
-  heading: section.Heading,
-  size: Odd?,
-  slant: (Odd, Odd)?,
-  repeats: Bool,
-}
-
-fn OddPiece.source(self) -> Text {
-  var text = "{@kind.name} {@heading.name}"
-  if @size is some(size) { text.add(" {size.text}") }
-  if @slant is some((run, rise)) { text.add(" at {run.text} h : {rise.text} v") }
-  if @size is none { text.add(" until ground") }
-  if @repeats { "while not grounded \{ {text} }" } else { text }
-}
-
-test "odd pieces give a stake or a reason, and never panic" (
-  center: Odd,
-  pieces: List<OddPiece>,
-  side: Side,
-) {
-  ground = each(
-    profile([(-9, 3), (0, 0.5), (0.333333, -1), (0.333334, 7), (9, 0)]),
-    profile([(-1_000_000, 1_000_000), (0, -1_000_000), (1_000_000, 1_000_000)]),
-  )
-  body = pieces.map(piece => piece.source()).join("\n")
-  ending = `if cut { wall up until ground } else { wall down until ground }`
-  source = "center height {center.text}\n{body}\n{ending}"
-  if center is :depth {
-    expect outcome(source, ground, side) fails scan.ParseError { line: 1, column: 15, .. }
-  } else {
-    expect not outcome(source, ground, side).is_empty()
-  }
-}
-
-test "a right of way changes no stake that's within it, and allows none beyond it" (
-  pieces: List<OddPiece>,
-  side: Side,
-) {
-  ground = profile([(-900, 3), (0, 0.5), (0.333333, -1), (0.333334, 7), (900, 0)])
-  body = pieces.map(piece => piece.source()).join("; ")
-  ending = `try { wall up until ground } else { wall down until ground }`
-  free = "center height 2; {body}; {ending}"
-  staked = stake_of(free, ground, side) catch Halt(_) { return }
-
-  reach = staked.stake.offset.abs()
-  fenced = "center height 2; right of way @; {body}; {ending}"
-  expect outcome(fenced.replace("@", Number.units(reach).text()), ground, side)
-    == outcome(free, ground, side)
-  if reach > 0 {
-    expect outcome(fenced.replace("@", Number.units(reach - 1).text()), ground, side)
-      .contains("crosses the right of way")
-  }
 }
 
 const example: [u8] = embed "../examples/hillside.section"

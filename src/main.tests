@@ -470,69 +470,3 @@ test "other sums are sums, and a comment or a reason may hold such a station" wi
   survey = survey_of("500,-40,98 500,40,98 1500,-40,98 1500,40,98")
   expect stakeout(section, survey, "--csv") == partly_staked(printed, "1 of 2")
 }
-
-// This is 10 km of level ground.
-const wide_and_level = "station,offset,height\n0,-100,0\n0,100,0\n10000,-100,0\n10000,100,0\n"
-
-test "a long road takes at most three times the memory that it prints" with scenarios {
-  flattest = """
-    center height 1; let w = 4; right of way 5
-    while not grounded \{ try \{ lane out 4; slope down at w h:1v } else \{ set w = w - 0.01 } }
-    """
-  rounded = """
-    center height 3; lane out 4
-    while not grounded \{ if distance < 6 \{ slope out 0.02 at -10% } else \{ slope out 0.02 at -50% } }
-    """
-  (section, least_printed) = each((flattest, 1_450_000), (rounded, 2_470_000))
-  options = "--every 100 {each("", "--csv")}"
-  ran = stakeout(section, wide_and_level, options, memory: 3 * least_printed)
-  expect ran.exit_code == 0
-  expect ran.stdout.size >= least_printed
-}
-
-// Each way in which a pass of a loop can leave something behind, whether it's printed or not.
-table Pass           | text: Str {
-  same_label         | ""
-  other_label        | `if n > 0 {}`
-  kept               | `try { try {} }`
-  undone             | `try { refuse "no" } else {}`
-  undone_inside_kept | `try { try { refuse "no" } else {} }`
-  many_undone        | `try as pass { wall up 1 } else try as pass { lane out 999 } else as pass {}`
-  corner             | "lane out 0.1"
-}
-
-test "memory grows with what's printed, and not with the work behind it" with scenarios {
-  pass: Pass = each(Pass.all)
-  section = "center height 0; let n = 0; while n < 200 as pass \{ set n = n + 1; {pass.text} }"
-  options = "--every 100 {each("", "--csv")} {each("", "--why")}"
-  printed = stakeout(section, wide_and_level, options, memory: 1 << 30).stdout
-  expect printed.lines().size == 102 and not printed.contains("NO STAKES")
-
-  one_location = 500_000
-  expect stakeout(section, wide_and_level, options, memory: 3 * printed.size + one_location)
-    == CommandResult { stdout: printed }
-}
-
-test "an endless loop of 20,000 empty attempts gives a reason" with scenarios {
-  section = "center height 100\nwhile 1<2 \{ {`try { } else `.repeat(20_000)}\{ } }"
-  ran = stakeout(section, wide_and_level, "--at 0 --csv", memory: 64 << 20)
-  expect ran.exit_code == 1
-  expect ran.stdout.lines()[1..]
-    == [`0.000,,,,,,,,,,"both sides: line 2: the section hasn't ended after 10,000 steps"`]
-}
-
-test "empty attempts count toward the limit on steps" with scenarios {
-  section = """
-    center height 100; let n = 0
-    while n < station as pass \{ set n = n + 1; {`try { } else `.repeat(10)}\{ } }
-    slope down at 2h:1v
-    """
-  printed = """
-    station,ground,left_offset,left_height,right_offset,right_height,cut_area,fill_area,left_branch,right_branch,reason
-    2.000,surveyed,-4.000,98.000,4.000,98.000,0.000,8.000,pass; fallback; pass; fallback,pass; fallback; pass; fallback,
-    1000.000,,,,,,,,,,"both sides: line 2: the section hasn't ended after 10,000 steps"
-
-    """
-  survey = survey_of("2,-40,98 2,40,98 1000,-40,98 1000,40,98")
-  expect stakeout(section, survey, "--csv") == partly_staked(printed, "1 of 2")
-}

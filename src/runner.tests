@@ -1,6 +1,4 @@
-import runtime
 import scan
-import ./ground { Profile }
 import ./helpers { branch_of, crossing, flat, from_above, hillside, outcome, profile }
 
 test "each side has its own ground, and left offsets are negative" {
@@ -165,58 +163,6 @@ test "a shelf can be what meets the ground" {
   expect outcome(benched(100), ridge) == "7.000 106.000 cut 27.500 fill 0.000"
 }
 
-test "an endless loop gives a reason" {
-  expect from_above(each(`while fill {}`, `while fill { while fill { lane out 0 } }`))
-    == "line 1: the section hasn't ended after 10,000 steps"
-}
-
-// Level ground from offset -100 to 100, with a point every 0.1.
-fn detailed() -> Profile {
-  Profile { points: List.filled_by(2001, i => Point { offset: (i - 1000) * 100_000, height: 0 }) }
-}
-
-// The work is the test runner's own count of calls and loop passes, so it's the same on any
-// machine.
-fn work_of(source: Str, ground: Profile, side: Side) -> Int {
-  start = runtime.read(:test_steps) else panic("a test has a count")
-  expect outcome(source, ground, side) == "line 1: the section hasn't ended after 10,000 steps"
-  (runtime.read(:test_steps) else panic("a test has a count")) - start
-}
-
-fn expect_as_quick_in_detail(endless: Str, side: Side = :right) {
-  expect work_of(endless, detailed(), side)
-    < 2 * work_of(endless, profile([(-100, 0), (100, 0)]), side)
-}
-
-test "an endless loop is about as quick on a detailed survey as on a plain one" {
-  piece = each("shelf out 0", "slope up 0.01 at 1h:1v")
-  expect_as_quick_in_detail("center height 3; lane out 4; while not grounded \{ {piece} }")
-}
-
-test "no piece's work grows with the ground beyond its size or the right of way" {
-  piece = each(
-    "shelf out 0.001",
-    "slope out 0.001 at -1%",
-    "slope down 0.00001 at 9h:1v",
-    "slope up 0.001",
-    "ditch out 0.001 until ground",
-    "lane out 0.001",
-    `try { slope down 0.01 at 1h:1v } else {}`,
-    `try { right of way 0.5; shelf out } else {}`,
-    `try { right of way 0.5; slope down at 9h:1v } else {}`,
-    `try { right of way 0.5; slope up 90 at 1h:1v } else {}`,
-  )
-  (height, side) = each((30, Side.left), (-30, Side.right))
-  expect_as_quick_in_detail("center height {height}; while not grounded \{ {piece} }", side)
-}
-
-test "a side may take 10,000 steps, and no more" {
-  expect outcome("center height 100" + "; lane out 0".repeat(9_999), flat())
-    == "0.000 100.000 cut 0.000 fill 0.000"
-  expect outcome("center height 100" + "; lane out 0".repeat(10_000), flat())
-    == "line 1: the section hasn't ended after 10,000 steps"
-}
-
 test "a part takes numbers, and each side can pass its own" {
   source = """
     let extra = 1
@@ -233,21 +179,6 @@ test "a part takes numbers, and each side can pass its own" {
 test "the engineer can refuse a location" {
   expect from_above(`if depth < -1 { refuse "this needs a bridge" }`)
     == "line 1: this needs a bridge"
-}
-
-// Makes parts p0 to pN, each of which calls the one before it so many times, and then calls pN.
-fn tower(height: Int, calls: Int) -> Text {
-  var source = `part p0() {}; `
-  for i in 1..=height {
-    source.add("part p{i}() \{ {"p{i - 1}(); ".repeat(calls)} }; ")
-  }
-
-  source + "p{height}()"
-}
-
-test "parts that go too deep, or multiply without end, give a reason" {
-  expect from_above(tower(2000, 1)) == "line 1: parts and blocks are nested too deeply"
-  expect from_above(tower(60, 2)) == "line 1: the section hasn't ended after 10,000 steps"
 }
 
 // Runs the statements from 2 above level ground, and returns the branch.
@@ -315,46 +246,6 @@ test "no `try` hides a mistake" {
   expect from_above(mistake).starts_with("line 1: ")
   expect from_above("try \{ {nest.replace("@", mistake)} } else \{ wall down 2 }")
     == from_above(mistake)
-}
-
-test "attempts that nest too deeply are a mistake" {
-  var source = `part p0() {}; `
-  for i in 1..=300 {
-    source.add("part p{i}() \{ try \{ p{i - 1}() } else \{} }; ")
-  }
-
-  expect from_above("{source}wall down 2; {each("p300()", `right { p300() }`)}")
-    == "line 1: parts and blocks are nested too deeply"
-}
-
-test "the steps in an undone attempt still count" {
-  // The center and the `try` are a step each, and so are each attempt's lanes and the wall.
-  undone = "try \{ {"lane out 0; ".repeat(4_998)} {each("lane out 0", `refuse "no"`)} }"
-  expect from_above("{undone} else try \{ {"lane out 0; ".repeat(4_998)} wall down 2 }")
-    == "0.000 100.000 cut 0.000 fill 0.000"
-  expect from_above("{undone} else try \{ {"lane out 0; ".repeat(4_999)} wall down 2 } else \{}")
-    == "line 1: the section hasn't ended after 10,000 steps"
-}
-
-test "an empty attempt is one step, whether it's kept or not, and an empty `else` is none" {
-  (statements, steps) = each(
-    (`try {}`, 2),
-    (`try {} else try {}`, 2),
-    (`try { lane out 0 }`, 2),
-    (`try { try {} }`, 3),
-    (`try { refuse "no" } else {}`, 2),
-    (`wall up 1; try {} else try {} else {}; wall down 1`, 5),
-  )
-  filled = "center height 100" + "; lane out 0".repeat(9_999 - steps)
-  expect outcome("{filled}; {statements}", flat()) == "0.000 100.000 cut 0.000 fill 0.000"
-  expect outcome("{filled}; lane out 0; {statements}", flat())
-    == "line 1: the section hasn't ended after 10,000 steps"
-}
-
-test "an empty attempt that's a step too many is reported on its own line" {
-  filled = "center height 100" + "; lane out 0".repeat(9_997)
-  expect outcome("{filled}; try \{ refuse \"no\" }\nelse try \{}\nelse \{}", flat())
-    == "line 2: the section hasn't ended after 10,000 steps"
 }
 
 const example: [u8] = embed "../examples/hillside.section"

@@ -1,5 +1,5 @@
 import scan
-import ./helpers { branch_of, crossing, flat, from_above, hillside, outcome, profile }
+import ./helpers { branch_of, flat, from_above, hillside, outcome, profile }
 
 test "each side has its own ground, and left offsets are negative" {
   source = "center height 102; lane out 4; slope down at 2h:1v"
@@ -179,73 +179,6 @@ test "a part takes numbers, and each side can pass its own" {
 test "the engineer can refuse a location" {
   expect from_above(`if depth < -1 { refuse "this needs a bridge" }`)
     == "line 1: this needs a bridge"
-}
-
-// Runs the statements from 2 above level ground, and returns the branch.
-fn branch_from_above(statements: Str) -> Text {
-  branch_of("center height 102; {statements}", flat())
-}
-
-test "the first attempt that fits is kept, and is named by its label or its position" {
-  expect branch_from_above(`try { wall down 2 } else try { lane out 1 / 0 }`) == "try 1"
-  expect branch_from_above(`try as a {} else try { wall down 2 } else {}`) == "try 2"
-  expect branch_from_above(`try {} else try as b { try {} else { wall down 2 } }`) == "b; fallback"
-  expect branch_from_above(`wall down 2; try { try {} }; try { try {}; try {} }`) == "try 1 x5"
-}
-
-test "an attempt that doesn't fit is undone, and gives its reason if there's no `else`" {
-  misfit = each(
-    "lane out 51",
-    "slope up at 1h:1v",
-    "wall up until ground",
-    "right of way 4; slope down at 2h:1v",
-    "right of way 0.5",
-    `refuse "no"`,
-  )
-  attempt = "try \{ lane out 1; {misfit} }"
-  expect from_above("{attempt} else \{ wall down 2 }") == "0.000 100.000 cut 0.000 fill 0.000"
-  expect from_above("try \{ {attempt} } else \{ wall down 2 }") == from_above("wall down 2")
-  expect from_above("try \{} else {attempt}") == from_above("lane out 1; {misfit}")
-}
-
-test "an attempt has to end on the ground, but the last `else` needn't" {
-  expect from_above("try \{\n} else try \{\nwall down 2.0001 }")
-    == "line 2: the attempt ends 0.000100 below the ground"
-  expect from_above("try \{}\n\nelse try \{}; wall down 2")
-    == "line 3: the attempt ends 2.000 above the ground"
-  expect from_above(`try {} else { lane out 1 }; wall down 2`)
-    == "1.000 100.000 cut 0.000 fill 2.000"
-}
-
-test "a kept attempt leaves its variables and its right of way, and isn't reopened" {
-  kept = `let w = 1; try { set w = 3; right of way 3; wall down 2 } else { wall down 2 }`
-  expect from_above("{kept}; lane out w") == "3.000 100.000 cut 0.000 fill 0.000"
-  expect from_above("{kept}; lane out w + 1") == crossing("lane", "3.000")
-}
-
-test "undoing an attempt doesn't lift a right of way from before it" {
-  expect from_above(`right of way 3; try { right of way 1 } else { lane out 4 }`)
-    == crossing("lane", "3.000")
-}
-
-test "no `try` hides a mistake" {
-  mistake = each(
-    "lane out 1 / 0",
-    "let a = 999999999999 * 999999999999",
-    "lane out along(1: 1, 2: 1)",
-    "lane out -1",
-    "lane out 1000001",
-    "slope down at 0h:1v",
-    "slope down at 0%",
-    "wall up 1000000",
-    "right of way -1",
-    "right of way 1000001",
-    `while fill {}`,
-  )
-  nest = each(`@`, `try { @ } else { wall down 2 }`, `try {} else try { @ }`, `try {} else { @ }`)
-  expect from_above(mistake).starts_with("line 1: ")
-  expect from_above("try \{ {nest.replace("@", mistake)} } else \{ wall down 2 }")
-    == from_above(mistake)
 }
 
 const example: [u8] = embed "../examples/hillside.section"

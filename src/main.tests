@@ -110,40 +110,3 @@ test "bad input prints no rows, and exits with 2" with scenarios {
   expect stakeout(plain_section, flat_survey, "--every 5 --from 101")
     == refusal("--every would start at 101.000, which is after its end at 100.000")
 }
-
-const onto_a_mound = "center height 10; lane out 4; slope down at 2h:1v\n"
-
-test "a survey with a line break in a quoted cell is refused, where that quote opens"
-    with scenarios {
-  crews = "station,offset,height,code,crew,date\n0,-30,0,rock,A,Jan 4\n0,0,0,rock,A,Jan 4\n"
-  fences = "station,offset,height,note,crew\n0,-30,0,rock,A\n0,0,0,rock,A\n"
-  notes = "station,offset,height,note\n0,-30,0,rock\n0,0,0,rock\n"
-  heading = "station,offset,height,\"note\n"
-  (line, ground) = each(
-    (4, crews + "0,8,0,\",\",\"\n0,12,7,\",\",\"\n0,30,0,grass,A,Jan 4\n"),
-    (4, fences + "0,8,0,\"\n0,12,7,\",B\n0,30,0,grass,A\n"),
-    (4, fences + "0,8,0,\"old fence\nand gate\",A\n0,12,7,rock,A\n0,30,0,grass,A\n"),
-    (4, fences + "0,8,0,\"old fence\nand gate\",\"\n0,12,7,rock,\"\n0,30,0,grass,A\n"),
-    (4, notes + "0,8,0,\"\n0,12,7O,\"\n0,30,0,grass\n"),
-    (4, notes + "0,8,0,\"\n,12,7,\"\n0,30,0,grass\n"),
-    (4, notes + "0,8,0,\"\r0,12,7,\"\n0,30,0,grass\n"),
-    (1, heading + "0,12,7,pipe 6\"\n0,-30,0,rock\n0,0,0,rock\n0,8,0,rock\n0,30,0,grass\n"),
-  )
-  expect stakeout(onto_a_mound, ground)
-    == refusal("ground: line {line}: a quote here isn't closed on its line")
-}
-
-test "quotes that close on their own line are read" with scenarios {
-  ground = [
-    `"station",offset,height,"note, if any"`,
-    `0,-30,0,"rock, loose"`,
-    `0,0,0,"12"" pipe"`,
-    "",
-    `0,"8",0,""""`,
-    `0,12,7,""""`,
-    ",,,",
-    `0,30,0,""`,
-  ]
-  expect csv_rows(onto_a_mound, ground.join("\r\n"))
-    == ["0.000,surveyed,-24.000,0.000,11.556,6.222,0.000,230.222,none,none,"]
-}

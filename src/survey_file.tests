@@ -1,4 +1,6 @@
+import server/scenarios
 import ./helpers { profile }
+import ./main { csv_rows, refusal, stakeout }
 
 const header = "station,offset,height\n"
 
@@ -54,102 +56,6 @@ test "a column that's used can't be named twice" {
   expect problem(
     "station,offset,height,{each("station", "Offset", " HEIGHT")}\n0,-5,2,0\n0,5,1,0\n"
   ).starts_with("line 1: two columns have the same name")
-}
-
-test "ditto marks in a note don't hide the ground point between them" {
-  expect problem("station,offset,height,note\n0,-20,0,rock\n0,0,0,\"\n0,4,2,\"\n0,20,0,grass\n")
-    == "line 3: a quote here isn't closed on its line"
-}
-
-// These are notes as a person might type them, with no care for CSV's quoting.
-table Note | text: Str         | is_stray: Bool {
-  plain    | "rock"            | false
-  empty    | ""                | false
-  ditto    | `"`               | true
-  opened   | `"old fence`      | true
-  inches   | `pipe 6"`         | true
-  quoted   | `"kerb, top"`     | false
-  doubled  | `"6"" pipe"`      | false
-  with_lf  | "\"fence\ngate\"" | true
-  with_cr  | "\"fence\rgate\"" | true
-  just_lf  | "\"\n\""          | true
-}
-
-type NotePosition = Int where 0 <= it <= 3
-
-test "a survey that's accepted has the point on every line" (notes: List<Note>, at: NotePosition) {
-  var names: List<Text> = ["station", "offset", "height"]
-  names.insert(at, "note")
-  var text = names.join(",")
-  all_notes = notes + [:plain, :plain]
-  for offset, note in all_notes {
-    var cells: List<Text> = ["0", "{offset}", "1"]
-    cells.insert(at, note.text)
-    text.add("\n{cells.join(",")}")
-  }
-
-  survey = read(text) catch _ {
-    expect notes.any(note => note.is_stray)
-    return
-  }
-
-  expect survey.profiles[0].profile.points.size == all_notes.size
-}
-
-type Notes = [Note; 3]
-
-// A line with no notes has plain ones, and one with no point leaves its three numbers empty.
-data Line { notes: Notes?, has_point: Bool, follows_empty_line: Bool }
-
-fn with_notes(cells: List<Text>, notes: List<Text>, at: NotePosition) -> Text {
-  (cells[..at] + notes + cells[at..]).join(",")
-}
-
-test "a survey gives the point on each line, or is refused at its first stray quote" (
-  heading: Note?,
-  lines: List<Line>,
-  at: NotePosition,
-) {
-  title = heading else Note.plain
-  var written: List<Text> = [
-    with_notes(["station", "offset", "height"], [title.text, "crew", "date"], at),
-  ]
-  var first_stray: Int? = if title.is_stray { 1 } else { none }
-  var points = List<(Number, Number)>()
-  last = Line { notes: none, has_point: true, follows_empty_line: false }
-  for offset, line in lines + [last, last] {
-    notes = line.notes else [Note.plain; 3]
-    if line.follows_empty_line { written.push("") }
-    if notes.any(note => note.is_stray) { first_stray = first_stray else (written.size + 1) }
-
-    if line.has_point {
-      points.push((Number(offset), 1))
-      written.push(with_notes(["0", "{offset}", "1"], notes.map(note => copy note.text), at))
-    } else {
-      blanks = notes.map(note => if note.is_stray { copy note.text } else { "" })
-      written.push(with_notes(["", "", ""], blanks, at))
-    }
-  }
-
-  text = written.join(each("\n", "\r\n"))
-  if first_stray is some(number) {
-    expect problem(text).starts_with("line {number}: ")
-  } else {
-    expect read(text).profiles == [Surveyed { station: 0, profile: profile(points) }]
-  }
-}
-
-test "a note can't run over several lines" {
-  expect problem("station,offset,height,note\n0,-5,2,\"fence,\noak, ash, elm, yew\"\n0,5,1,\n")
-    == "line 2: a quote here isn't closed on its line"
-}
-
-test "commas in another quoted cell don't hide an open quote" {
-  names = "code,station,offset,height,note,more\n"
-  expect problem(names + `"1,2,3,4",0,-5,2,"` + "\n" + `","5,6,7,8,9"` + "\n,0,5,1,,\n")
-    == "line 2: a quote here isn't closed on its line"
-  expect problem(names + `"a,b",0,-5,2,",` + "\n" + `,0,0,9,",` + "\n,0,5,1,,\n")
-    == "line 2: a quote here isn't closed on its line"
 }
 
 test "a station keeps digits that a float would lose" {
@@ -218,4 +124,110 @@ test "a damaged file is read or refused, without a panic" (position: u8, insert:
   var text = "{header}0,-5,2\n0,5,1\n20,-5,4\n20,5,3\n"
   text.insert(Int(position) % text.size, insert)
   _ = problem(text)
+}
+
+// The rest of this file is about quotes, which have to close on the line where they open.
+
+const onto_a_mound = "center height 10; lane out 4; slope down at 2h:1v\n"
+
+test "quotes that close on their own line are read" with scenarios {
+  ground = [
+    `"station",offset,height,"note, if any"`,
+    `0,-30,0,"rock, loose"`,
+    `0,0,0,"12"" pipe"`,
+    "",
+    `0,"8",0,""""`,
+    `0,12,7,""""`,
+    ",,,",
+    `0,30,0,""`,
+  ]
+  expect csv_rows(onto_a_mound, ground.join("\r\n"))
+    == ["0.000,surveyed,-24.000,0.000,11.556,6.222,0.000,230.222,none,none,"]
+}
+
+test "a survey with a line break in a quoted cell is refused, where that quote opens"
+    with scenarios {
+  crews = "station,offset,height,code,crew,date\n0,-30,0,rock,A,Jan 4\n0,0,0,rock,A,Jan 4\n"
+  fences = "station,offset,height,note,crew\n0,-30,0,rock,A\n0,0,0,rock,A\n"
+  notes = "station,offset,height,note\n0,-30,0,rock\n0,0,0,rock\n"
+  heading = "station,offset,height,\"note\n"
+  bare = "station,offset,height,note\n"
+  coded = "code,station,offset,height,note,more\n"
+  (line, ground) = each(
+    (4, crews + "0,8,0,\",\",\"\n0,12,7,\",\",\"\n0,30,0,grass,A,Jan 4\n"),
+    (4, fences + "0,8,0,\"\n0,12,7,\",B\n0,30,0,grass,A\n"),
+    (4, fences + "0,8,0,\"old fence\nand gate\",A\n0,12,7,rock,A\n0,30,0,grass,A\n"),
+    (4, fences + "0,8,0,\"old fence\nand gate\",\"\n0,12,7,rock,\"\n0,30,0,grass,A\n"),
+    (4, notes + "0,8,0,\"\n0,12,7O,\"\n0,30,0,grass\n"),
+    (4, notes + "0,8,0,\"\n,12,7,\"\n0,30,0,grass\n"),
+    (4, notes + "0,8,0,\"\r0,12,7,\"\n0,30,0,grass\n"),
+    (1, heading + "0,12,7,pipe 6\"\n0,-30,0,rock\n0,0,0,rock\n0,8,0,rock\n0,30,0,grass\n"),
+    (3, bare + "0,-20,0,rock\n0,0,0,\"\n0,4,2,\"\n0,20,0,grass\n"),
+    (2, bare + "0,-5,2,\"fence,\noak, ash, elm, yew\"\n0,5,1,\n"),
+    (2, coded + `"1,2,3,4",0,-5,2,"` + "\n" + `","5,6,7,8,9"` + "\n,0,5,1,,\n"),
+    (2, coded + `"a,b",0,-5,2,",` + "\n" + `,0,0,9,",` + "\n,0,5,1,,\n"),
+  )
+  expect stakeout(onto_a_mound, ground)
+    == refusal("ground: line {line}: a quote here isn't closed on its line")
+}
+
+// These are notes as a person might type them, with no care for CSV's quoting.
+table Note | text: Str         | is_stray: Bool {
+  plain    | "rock"            | false
+  empty    | ""                | false
+  ditto    | `"`               | true
+  opened   | `"old fence`      | true
+  inches   | `pipe 6"`         | true
+  quoted   | `"kerb, top"`     | false
+  doubled  | `"6"" pipe"`      | false
+  with_lf  | "\"fence\ngate\"" | true
+  with_cr  | "\"fence\rgate\"" | true
+  just_lf  | "\"\n\""          | true
+}
+
+type NotePosition = Int where 0 <= it <= 3
+
+type Notes = [Note; 3]
+
+// A line with no notes has plain ones, and one with no point leaves its three numbers empty.
+data Line { notes: Notes?, has_point: Bool, follows_empty_line: Bool }
+
+fn with_notes(cells: List<Text>, notes: [Text], at: NotePosition) -> Text {
+  (cells[..at] + notes + cells[at..]).join(",")
+}
+
+test "a survey gives the point on each line, or is refused at its first stray quote" (
+  heading: Note?,
+  lines: List<Line>,
+  at: NotePosition,
+) {
+  note_columns = each(1, 3)
+  titles: List<Text> = [heading?.text else "note", "crew", "date"]
+  var written: List<Text> = [
+    with_notes(["station", "offset", "height"], titles[..note_columns], at),
+  ]
+  var first_stray: Int? = if heading is some(title) and title.is_stray { 1 } else { none }
+  var points = List<(Number, Number)>()
+  last = Line { notes: none, has_point: true, follows_empty_line: false }
+  for offset, line in lines + [last, last] {
+    all_notes = line.notes else [Note.plain; 3]
+    notes = all_notes[..note_columns]
+    if line.follows_empty_line { written.push("") }
+    if notes.any(note => note.is_stray) { first_stray = first_stray else (written.size + 1) }
+
+    if line.has_point {
+      points.push((Number(offset), 1))
+      written.push(with_notes(["0", "{offset}", "1"], notes.map(note => copy note.text), at))
+    } else {
+      blanks = notes.map(note => if note.is_stray { copy note.text } else { "" })
+      written.push(with_notes(["", "", ""], blanks, at))
+    }
+  }
+
+  text = written.join(each("\n", "\r\n"))
+  if first_stray is some(number) {
+    expect problem(text).starts_with("line {number}: ")
+  } else {
+    expect read(text).profiles == [Surveyed { station: 0, profile: profile(points) }]
+  }
 }

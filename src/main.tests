@@ -92,6 +92,35 @@ test "a mistyped station doesn't make --every use up the memory" with scenarios 
     == refusal("--every would take more than 1,000,000 steps from 0.000 to 100000100.000")
 }
 
+test "a location has a reason for each way in which it can lack ground" with scenarios {
+  section = """
+    center height 100
+    lane out 4
+    slope down at 2h:1v
+    """
+  survey = survey_of("0,-20,98 0,20,98 20,-20,96 20,20,96 60,-20,96 60,20,96 70,25,96 70,40,96")
+  options = "--csv --every 25 --from -15 --to 70 --max-gap 20 --at 65 --at 70.0001 --at 10"
+  printed = """
+    station,ground,left_offset,left_height,right_offset,right_height,cut_area,fill_area,left_branch,right_branch,reason
+    -15.000,,,,,,,,,,before the first surveyed profile
+    10.000,interpolated,-10.000,97.000,10.000,97.000,0.000,42.000,none,none,
+    35.000,,,,,,,,,,the profiles before and after are further apart than --max-gap
+    60.000,surveyed,-12.000,96.000,12.000,96.000,0.000,64.000,none,none,
+    65.000,,,,,,,,,,the profiles before and after have no ground in common
+    70.000,,,,,,,,,,both sides: the center line is outside the survey
+    70.000100,,,,,,,,,,after the last surveyed profile
+
+    """
+  expect stakeout(section, survey, options) == partly_staked(printed, "5 of 7")
+}
+
+test "an --every that's too fine is refused" with scenarios {
+  section = "center height 100\nslope down at 2h:1v"
+  survey = survey_of("0,-20,98 0,20,98 100,-20,98 100,20,98")
+  expect stakeout(section, survey, "--every 0.00009")
+    == refusal("--every would take more than 1,000,000 steps from 0.000 to 100.000")
+}
+
 test "bad input prints no rows, and exits with 2" with scenarios {
   typo = "\u{feff}center height 0\r\nlane out wdith\r\n"
   expect stakeout(typo, flat_survey) == refusal("road:2:10: no number is named `wdith` here")

@@ -1,5 +1,7 @@
 import scan
+import server/scenarios { CommandResult }
 import ./helpers { branch_of, flat, from_above, outcome, profile }
+import ./main { partly_staked, stakeout, survey_of }
 
 // Each of these is a place in a formula, which `@` marks.
 table Nest | text: Str {
@@ -114,4 +116,46 @@ test "a part takes numbers, and each side can pass its own" {
 test "the engineer can refuse a location" {
   expect from_above(`if depth < -1 { refuse "this needs a bridge" }`)
     == "line 1: this needs a bridge"
+}
+
+test "one side can be benched while the other is filled" with scenarios {
+  section = """
+    center height 100
+    lane out 4
+    if cut \{
+      slope up 2 at 1h:1v
+      while not grounded \{ shelf out 1; slope up 2 at 1h:1v }
+    } else \{
+      slope down at 1v:2h
+    }
+    """
+  survey = survey_of("0,-40,98 0,-4,98 0,0,99 0,4,103 0,40,103")
+  printed = """
+    station,ground,left_offset,left_height,right_offset,right_height,cut_area,fill_area,left_branch,right_branch,reason
+    0.000,surveyed,-8.000,98.000,8.000,103.000,10.000,10.500,not cut,cut; not grounded,
+
+    """
+  expect stakeout(section, survey, "--csv") == CommandResult { stdout: printed }
+}
+
+test "parts, sides and `along` work together along the road" with scenarios {
+  section = """
+    let extra = along(0: 0, 20: 4)
+    part road(w) \{ lane out w at -5%; curb up 0.2 }
+    center height ground + 2
+    left \{ road(4) }
+    right \{ road(min(4 + extra, 7)) }
+    if distance > 5 \{ wall down until ground } else \{ slope down at 50% }
+    """
+  survey = survey_of("0,-30,50 0,30,50 40,-30,50 40,30,50")
+  printed = """
+    station,ground,left_offset,left_height,right_offset,right_height,cut_area,fill_area,left_branch,right_branch,reason
+    0.000,surveyed,-8.000,50.000,8.000,50.000,0.000,23.200,not (distance > 5),not (distance > 5),
+    10.000,interpolated,-8.000,50.000,6.000,50.000,0.000,22.700,not (distance > 5),distance > 5,
+    20.000,interpolated,-8.000,50.000,7.000,50.000,0.000,24.375,not (distance > 5),distance > 5,
+    21.000,,,,,,,,,,both sides: line 1: this station is outside the range of `along`
+
+    """
+  expect stakeout(section, survey, "--csv --at 0 --at 10 --at 20 --at 21")
+    == partly_staked(printed, "1 of 4")
 }

@@ -148,6 +148,24 @@ test "a setback beyond the right of way or the survey gives a reason, and no fal
   expect stakeout(section, survey, "--csv --why --setback 1") == partly_staked(printed, "2 of 3")
 }
 
+test "a setback that has no room gives the same reasons without --why" with scenarios {
+  section = """
+    center height 100
+    right of way along(0: 13, 10: 12.5, 20: 30)
+    lane out 4
+    try as flat \{ slope down at 4h:1v } else as wall \{ wall down until ground }
+    """
+  survey = survey_of("0,-40,98 0,13,98 10,-40,98 10,40,98 20,-12.9,98 20,40,98")
+  printed = """
+    station,ground,left_offset,left_height,right_offset,right_height,cut_area,fill_area,left_branch,right_branch,reason
+    0.000,surveyed,-13.000,98.000,13.000,98.000,0.000,32.000,flat,flat,
+    10.000,,,,,,,,,,left: the setback crosses the right of way at offset -12.500 | right: the setback crosses the right of way at offset 12.500
+    20.000,,,,,,,,,,left: the setback leaves the survey at offset -12.900
+
+    """
+  expect stakeout(section, survey, "--csv --setback 1") == partly_staked(printed, "2 of 3")
+}
+
 test "a setback is read as the distance of --max-gap is" with scenarios {
   expect stakeout(plain_section, flat_survey, "--setback -1")
     == refusal("--setback: can't be negative (see --help)")

@@ -1,4 +1,6 @@
+import server/scenarios { CommandResult }
 import ./helpers { branch_of, flat, from_above, hillside, outcome, profile }
+import ./main { stakeout, survey_of }
 
 test "each side has its own ground, and left offsets are negative" {
   source = "center height 102; lane out 4; slope down at 2h:1v"
@@ -28,4 +30,16 @@ test "a side that doesn't reach the ground has a reason and no stake" {
   expect from_above("wall down 2.0001") == "the section ends 0.000100 below the ground"
   expect outcome("center height 0", profile([(1, 0), (2, 0)]))
     == "the center line is outside the survey"
+}
+
+test "a slope ends at a peak that it touches, and passes one that's a little lower" with scenarios {
+  section = "center height 10\nslope down at 3h:1v"
+  survey = survey_of("0,-60,0 0,0,0 0,3,9 0,6,0 0,60,0 10,-60,0 10,0,0 10,3,8.999 10,6,0 10,60,0")
+  printed = """
+    station  ground    L offset  L height  R offset  R height    cut     fill  branch or reason
+      0.000  surveyed   -30.000     0.000     3.000     9.000  0.000  165.000  left: none | right: none
+     10.000  surveyed   -30.000     0.000    30.000     0.000  0.000  273.003  left: none | right: none
+
+    """
+  expect stakeout(section, survey) == CommandResult { stdout: printed }
 }

@@ -1,6 +1,6 @@
 import server/scenarios
 import ./helpers { profile }
-import ./main { csv_rows, refusal, stakeout }
+import ./main { csv_rows, partly_staked, refusal, stakeout, survey_of }
 
 const header = "station,offset,height\n"
 
@@ -120,6 +120,29 @@ test "a mistake is reported with its line" {
     == "line 3: a row has a different number of cells than the header"
 }
 
+test "the command reads columns and rows in any order, and rounds extra places" with scenarios {
+  section = """
+    center height 100
+    lane out 4
+    slope down 3 at 2h:1v
+    """
+  survey = "Code,Height,OFFSET,Station\nb,96,30,20\na,98.0000001,-30,0\nb,96,-30,20\na,98,30,0\nagain,98,30,0.0\n"
+  printed = """
+    station  ground    L offset  L height  R offset  R height    cut    fill  branch or reason
+      0.000  surveyed    -8.000    98.000     8.000    98.000  0.000  24.000  left: none | right: none
+     20.000  -                -         -         -         -      -       -  NO STAKES: both sides: the section ends 1.000 above the ground
+
+    """
+  expect stakeout(section, survey) == partly_staked(printed, "1 of 2")
+}
+
+test "the command refuses two heights at one offset" with scenarios {
+  section = "center height 100\nslope down at 2h:1v"
+  survey = survey_of("0,-20,98 0,5,98 0,5,95 0,20,95")
+  expect stakeout(section, survey)
+    == refusal("ground: line 4: line 3 gives this station and offset another height")
+}
+
 test "a damaged file is read or refused, without a panic" (position: u8, insert: Text) {
   var text = "{header}0,-5,2\n0,5,1\n20,-5,4\n20,5,3\n"
   text.insert(Int(position) % text.size, insert)
@@ -186,7 +209,6 @@ table Note | text: Str         | is_stray: Bool {
 }
 
 type NotePosition = Int where 0 <= it <= 3
-
 type Notes = [Note; 3]
 
 // A line with no notes has plain ones, and one with no point leaves its three numbers empty.

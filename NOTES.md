@@ -37,8 +37,8 @@ None.
 
 - A survey is refused if a station has only one point, or two heights at one offset. Give a cliff a
   small width. Column names ignore case, and other columns are ignored.
-- Ground is never extended past a survey, so a blend covers only the offsets that both of its profiles
-  do. `--max-gap 0` forbids blending.
+- Ground is never extended past a survey, so a blend covers only the offsets that both of its
+  profiles do. `--max-gap 0` forbids blending.
 
 ### Pieces and stakes
 
@@ -48,8 +48,8 @@ None.
   that would go further gives a reason, which names the nearer of the two, or the right of way if
   they're at the same offset. That's the reason even if the piece also reaches a height beyond
   1,000,000, so a `try` falls back.
-- A right of way outlasts the block or part that it's in, and holds for the setback even if it was run
-  after the last piece.
+- A right of way outlasts the block or part that it's in, and holds for the setback even if it was
+  run after the last piece.
 - If only one side finds the ground, the location gets a reason and no stakes. `--side` asks for the
   good side alone.
 - Areas are measured to the section's own outline, with no allowance for pavement or topsoil.
@@ -57,8 +57,8 @@ None.
 ### The section's text and statements
 
 - A line, and so its comment, ends at any of Unicode's line breaks, such as a lone CR.
-- Only digits make a whole number in a station such as `1+200`, so `1.0+200` is a sum. But any `+` in
-  a longer sum can be refused, as the second is in `0.5+10+20`.
+- Only digits make a whole number in a station such as `1+200`, so `1.0+200` is a sum. But any `+`
+  in a longer sum can be refused, as the second is in `0.5+10+20`.
 - The language's own words, such as `try`, are reserved, apart from `of`, `way`, `h` and `v`. A name
   can't be declared again while it's in scope, and a part can't call itself.
 - Each side starts with fresh variables. A `let` is worked out where it stands, even if nothing uses
@@ -70,12 +70,12 @@ None.
 ### Limits
 
 - A side that hasn't ended after 10,000 steps gives a reason. Each statement and each loop pass is a
-  step, even inside an undone attempt, and a whole `if` or `try` is one statement. An attempt with no
-  statements is one step, kept or not, but an empty last `else` is none.
+  step, even inside an undone attempt, and a whole `if` or `try` is one statement. An attempt with
+  no statements is one step, kept or not, but an empty last `else` is none.
 - A side whose blocks and parts run 500 deep gives a reason. Text that nests more than 100 deep is
   refused.
-- A piece's time grows with the ground points that it passes, even in an attempt that's undone. So an
-  endless loop of attempts that each run to the survey's edge is slower on a detailed survey.
-- Rows are printed together at the end. Until then, CSV takes about as much memory as it prints, and a
-  table about twice that and 0.5 KB a row. That's why `--every` has its limit.
+- A piece's time grows with the ground points that it passes, even in an attempt that's undone. So
+  an endless loop of attempts that each run to the survey's edge is slower on a detailed survey.
+- Rows are printed together at the end. Until then, CSV takes about as much memory as it prints, and
+  a table about twice that and 0.5 KB a row. That's why `--every` has its limit.
 - If the output can't be written, the exit code is 3, or 141 for a closed pipe.

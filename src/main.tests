@@ -2,6 +2,8 @@
 import tasks
 import server/scenarios { CommandResult, run_command }
 
+const simple_section: [u8] = embed "../examples/simple.section"
+const simple_survey: [u8] = embed "../examples/simple.csv"
 pub const hillside_section: [u8] = embed "../examples/hillside.section"
 pub const hillside_survey: [u8] = embed "../examples/hillside.csv"
 
@@ -66,7 +68,20 @@ test "each requested location appears once, in order" with scenarios {
     == "-30.000 10.000 10.000100 50.000"
 }
 
-test "the README's example" with scenarios {
+test "the README's first run" with scenarios {
+  printed = """
+    station  ground        L offset  L height  R offset  R height     cut    fill  branch or reason
+      0.000  surveyed        -8.711    97.564     7.467    98.187   0.000  24.028  left: fill | right: fill
+     20.000  interpolated    -5.694    99.073     4.119    99.860   0.000   4.194  left: fill | right: fill
+     40.000  surveyed        -4.618   100.538     5.976   101.896  10.590   0.000  left: cut | right: cut
+     60.000  interpolated    -8.343    97.749     4.672    99.584   0.000  11.322  left: fill | right: fill
+     80.000  -                    -         -         -         -       -       -  NO STAKES: left: line 6: the slope leaves the survey at offset -10.000 before it meets the ground
+
+    """
+  expect stakeout(simple_section, simple_survey, "--every 20") == partly_staked(printed, "1 of 5")
+}
+
+test "the hillside example" with scenarios {
   rows = csv_rows(hillside_section, hillside_survey, "--every 20")
   expect rows.size == 7
   expect rows[4] == "80.000,surveyed,-8.524,102.394,30.994,116.484,194.340,0.000,cut,cut; bench x2,"

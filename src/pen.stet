@@ -160,6 +160,7 @@ fn Pen.stop_at_limit(edit self, end: Point, later_meeting: Point?) {
   proved require @ground.covers(end.offset), end.offset >= @at.offset
   proved require is_within(@right_of_way, end.offset)
   proved require if later_meeting is some(point) { is_on_ground(@ground, point) }
+  claim @at.offset == end.offset
 
   surface = @ground.point_at(end.offset, @likely_segment)
   is_through_ground = (surface.height - end.height).sign() == -@depth.sign()

@@ -55,8 +55,6 @@ proof fn ground_is_on_ray(profile: Profile, ray: Ray, clear_to: Int, end: Point)
   side = if meeting.keeps_side(profile, ray, clear_to, 1) { 1 } else { -1 }
   ground_keeps_side(profile, ray, clear_to, ray.start.offset, side)
   ground_keeps_side(profile, ray, clear_to, end.offset, side)
-  prove depth_of(profile, ray.start).sign() == side
-  mul_nonnegative(-side * depth_of(profile, end), ray.gradient.run)
 }
 
 // One point is above the ground, and the other is below it.

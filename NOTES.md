@@ -28,10 +28,11 @@ None.
   option's are refused. Results print with three, but a station prints with six if it needs them.
 - Offsets, heights, sizes, rights of way and the numbers in a slant are within 1,000,000 of zero, so
   that the geometry can be exact. Stations and other numbers may have 12 digits before the point.
-- Rounded positions decide every tie. It's a piece's rounded end that's compared with the right of
-  way, and that's `grounded` if it's within half a millionth of the ground. If rounding the end of a
-  slope with a size takes it through the ground, it has met the ground there. And a slope that would
-  meet the ground exactly at its size can end a millionth short, and get another shelf.
+- Rounding may decide an exact tie. A meeting is judged exactly, but from the slope's rounded start
+  and over rounded heights. It's a piece's rounded end that's compared with the right of way, and
+  that's `grounded` if it's within half a millionth of the ground. So a slope with a size has met
+  the ground if rounding its end takes it through, and one that would meet it exactly at its size
+  can end a millionth short, and get another shelf.
 
 ### The ground
 

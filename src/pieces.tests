@@ -1,8 +1,8 @@
-// These include the ends of each range, and numbers that have to be rounded.
 import scan
 import ./helpers { flat, from_above, outcome, profile }
 import ./section { Side }
 
+// These include the ends of each range, and numbers that have to be rounded.
 pub table Odd | text: Str {
   zero        | "0"
   tiny        | "0.000001"
